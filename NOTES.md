@@ -1,0 +1,23 @@
+# Notes
+
+## Open questions about the spec
+SPEC.md is a short brief, so README.md has the rules that were chosen. These choices matter most.
+- **What does a crash cost?** It ends the run, with no time and no points. A time penalty would be
+  the gentler reading.
+- **What do riders bid with?** Their points. Bidding seconds would break the rule that a finishing
+  time is the sum of its stretches.
+- **What are the exact odds on ground that nobody has seen?** A third die decides that ground when
+  it's first ridden, so the odds count all 216 rolls of three dice. No hidden value exists that
+  could make the real odds differ, or that a computer rider could read.
+- **What does "win" mean for a computer rider?** Beating the best time posted so far in the heat.
+  A line "can win" if any choices and rolls after it do that, however unlikely they are.
+
+## Rules that must always hold
+1. The crash odds that I'm shown are exactly the odds that I roll.
+2. A computer rider knows no hazard that hasn't been exposed.
+3. A computer rider never chooses a line that can't win while it has one that can.
+4. My finishing time is the sum of my stretches.
+5. Every line that's ridden is exposed and rutted for those who follow, and a hazard that's been
+   exposed stays as it is for the rest of the heat.
+6. A higher bid always starts later, and nobody pays more than they bid or more than they have.
+7. A faster finish always scores more than a slower one, and a crash scores nothing.
