@@ -1,0 +1,99 @@
+// The roll to stay upright, and its exact odds.
+import random
+
+pub type Die = Int where 1 <= it <= 6
+
+// Two dice keep the sled upright. The ground die only matters on ground that nobody has ridden.
+pub data Roll { ground: Die, first: Die, second: Die }
+
+pub const roll_count = 216
+
+pub fn throw(edit rng: random.Rng) -> Roll {
+  Roll { ground: rng.between(1, 6), first: rng.between(1, 6), second: rng.between(1, 6) }
+}
+
+pub type Roughness = Int where 0 <= it <= 4
+
+pub table Ground | roughness: Roughness {
+  ash            | 0
+  cinders        | 1
+  rubble         | 2
+  boulders       | 3
+  vent           | 4
+}
+
+pub table ground_for(die: Die) -> Ground {
+  1..=2 => :ash
+  3     => :cinders
+  4     => :rubble
+  5     => :boulders
+  else  => :vent
+}
+
+pub type Outcome = clean | wobble | crash
+
+// What a rider has to roll, apart from the ground's roughness.
+pub type Difficulty = Int where -2 <= it <= 8
+
+// All that decides a roll. The ground is none until somebody has ridden it.
+pub data Risk { difficulty: Difficulty, ground: Ground? }
+
+pub fn Risk.ground_under(self, die: Die) -> Ground { @ground else ground_for(die) }
+
+// The lowest total of the two dice that stays upright on this ground.
+pub fn Risk.need(self, ground: Ground) -> Int { @difficulty + ground.roughness }
+
+pub fn Risk.outcome(self, roll: Roll) -> Outcome {
+  total = roll.first + roll.second
+  need = @need(@ground_under(roll.ground))
+  if total < need { :crash } else if total < clean_need(need) { :wobble } else { :clean }
+}
+
+// A roll that only just stays upright is a wobble, but a double six is always clean.
+fn clean_need(need: Int) -> Int { min(need + 2, 12) }
+
+// How many of the 216 rolls end each way.
+pub data Odds { clean: Int, wobble: Int, crash: Int }
+
+pub fn Risk.odds(self) -> Odds {
+  // The odds are exactly those of the function that settles the roll.
+  claim result.crash == rolls_ending_in(self, :crash)
+  claim result.wobble == rolls_ending_in(self, :wobble)
+  claim result.clean == rolls_ending_in(self, :clean)
+
+  // No move is hopeless.
+  claim result.clean > 0
+
+  var crash = 0, not_clean = 0
+  for die in 1..7 {
+    need = @need(@ground_under(die))
+    crash += pairs_below(need)
+    not_clean += pairs_below(clean_need(need))
+  }
+
+  Odds { clean: roll_count - not_clean, wobble: not_clean - crash, crash }
+}
+
+// How many of the 36 rolls of two dice add up to less than `total`.
+table pairs_below(total: Int) -> Int {
+  ..=2 => 0
+  3    => 1
+  4    => 3
+  5    => 6
+  6    => 10
+  7    => 15
+  8    => 21
+  9    => 26
+  10   => 30
+  11   => 33
+  12   => 35
+  else => 36
+}
+
+spec fn rolls_ending_in(risk: Risk, outcome: Outcome) -> Int {
+  over_faces(ground => over_faces(first => over_faces(second => {
+    if risk.outcome(Roll { ground, first, second }) == outcome { 1 } else { 0 }
+  })))
+}
+
+spec fn over_faces(f: fn(Die) -> Int) -> Int { f(1) + f(2) + f(3) + f(4) + f(5) + f(6) }
