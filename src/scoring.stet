@@ -1,0 +1,47 @@
+// Places and points in one heat.
+
+pub const rider_count = 4
+
+pub type Slot = Int where 0 <= it < rider_count
+
+// The finishing times in starting order, with none for a crash.
+pub type Times = [Int?; rider_count]
+
+pub type Prize = Int where 0 <= it <= 25
+
+pub table prize_for(place: Int) -> Prize {
+  1    => 25
+  2    => 15
+  3    => 10
+  4    => 5
+  else => 0
+}
+
+// A time has to be beaten, so of two equal times the one that was posted first stays ahead.
+pub fn place(times: Times, slot: Slot) -> Int? {
+  claim (result is none) == (times[slot] is none)
+  claim if result is some(number) { 1 <= number <= rider_count }
+
+  time = try times[slot]
+  var ahead = 0
+  for other in 0..rider_count {
+    if times[other] is some(theirs) and (theirs < time or (theirs == time and other < slot)) {
+      ahead += 1
+    }
+  }
+
+  ahead + 1
+}
+
+pub fn points(times: Times, slot: Slot) -> Prize {
+  // A crash scores nothing, and a finish scores something.
+  claim (result == 0) == (times[slot] is none)
+
+  prize_for(place(times, slot) else return 0)
+}
+
+pub proof fn faster_scores_more(times: Times, a: Slot, b: Slot) {
+  claim if times[a] is some(first) and times[b] is some(second) {
+    if first < second or (first == second and a < b) { points(times, a) > points(times, b) }
+  }
+}
