@@ -1,0 +1,59 @@
+// The riders' points, and the auction in which they spend them on the starting order.
+import random
+import ./scoring { Prize, rider_count }
+
+pub table Rider | title: Str {
+  you           | "You"
+  vesna         | "Vesna"
+  bruno         | "Bruno"
+  tephra        | "Tephra"
+}
+
+pub const starting_points = 15
+
+pub type Points = Int where it >= 0
+
+// Each rider's sealed bid, in the order of `Rider.all`.
+pub type Bids = [Points; rider_count]
+
+pub type Standings { totals: [Points; rider_count] = [starting_points; rider_count] }
+
+pub fn Standings.new() -> Standings { Standings {} }
+
+pub fn Standings.points(self, rider: Rider) -> Points { @totals[Int(rider)] }
+
+pub fn Standings.can_afford(self, rider: Rider, bid: Int) -> Bool { 0 <= bid <= @points(rider) }
+
+// Takes every bid, and returns the riders in starting order. Of two equal bids, the rider with
+// fewer points starts later, and lots decide what's still level.
+pub fn Standings.hold_auction(edit self, bids: Bids, edit rng: random.Rng) -> List<Rider> {
+  require every rider in Rider.all { @can_afford(rider, bids[Int(rider)]) }
+
+  claim every rider: Rider {
+    @points(rider) == (old self).points(rider) - bids[Int(rider)]
+  }
+
+  claim is_permutation(result, Rider.all)
+  claim every a in 0..result.size, b in 0..result.size {
+    if bids[Int(result[a])] > bids[Int(result[b])] { a > b }
+  }
+
+  var order = copy Rider.all[..]
+  rng.shuffle(edit order)
+  order.sort_by(rider => (bids[Int(rider)], -@points(rider)))
+  for index in 0..rider_count { @totals[index] -= bids[index] }
+  order
+}
+
+pub fn Standings.award(edit self, rider: Rider, prize: Prize) {
+  claim every other: Rider {
+    @points(other) == (old self).points(other) + if other == rider { prize } else { 0 }
+  }
+
+  @totals[Int(rider)] += prize
+}
+
+// Riders who are level on points share a rank.
+pub fn Standings.rank(self, rider: Rider) -> Int {
+  1 + Rider.all.count(other => @points(other) > @points(rider))
+}

@@ -1,0 +1,34 @@
+test "the highest bid starts last, and everyone pays" (seed: Int) {
+  var table = Standings.new(), rng = random.new(seed)
+  expect table.hold_auction([15, 0, 4, 2], edit rng) == [Rider.vesna, :tephra, :bruno, :you]
+  expect table.totals == [0, 15, 11, 13]
+}
+
+test "of two equal bids, the rider who trails starts later" (seed: Int) {
+  var table = Standings { totals: [20, 40, 10, 30] }, rng = random.new(seed)
+  expect table.hold_auction([3, 3, 3, 3], edit rng) == [Rider.vesna, :tephra, :you, :bruno]
+}
+
+test "lots can give any order when all else is level" {
+  var orders = Set<List<Rider>>(), rng = random.new(1)
+  for _ in 0..500 {
+    var table = Standings.new()
+    _ = orders.add(table.hold_auction([0, 0, 0, 0], edit rng))
+  }
+
+  expect orders.size == 24
+}
+
+test "a bid is from nothing up to all of a rider's points" {
+  expect [-1, 0, 15, 16].map(bid => Standings.new().can_afford(:you, bid))
+    == [false, true, true, false]
+}
+
+test "prizes accumulate, and level riders share a rank" {
+  var table = Standings.new()
+  table.award(:you, 10)
+  table.award(:you, 15)
+  table.award(:bruno, 25)
+  table.award(:tephra, 5)
+  expect Rider.all.map(rider => table.rank(rider)) == [1, 4, 1, 3]
+}
