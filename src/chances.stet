@@ -1,0 +1,61 @@
+// The chance of finishing within a given time, with the best riding, from anywhere on a slope.
+//
+// Chances are exact. They're counted in ways: of all the rolls that could come up on the stretches
+// that are left, how many get there in time.
+import ./dice { Odds, roll_count }
+import ./runs { Attempt, Speed, all_moves, slowest_split, top_speed, wobble_seconds }
+import ./slope { Slope, StretchIndex, stretch_count }
+
+pub const slowest_time = stretch_count * slowest_split
+
+pub type Chances { ways: List<Int> }
+
+// Works backward from the finish line, so each stretch only needs the one below it.
+pub fn Chances.new(course: Slope) -> Chances {
+  var chances = Chances { ways: List.filled(stretch_count * top_speed * (slowest_time + 1), 0) }
+  for at in reverse 0..stretch_count {
+    for speed in 1..=top_speed {
+      for move in all_moves {
+        attempt = runs.attempt(course, at, speed, move)
+        odds = attempt.risk.odds()
+        for seconds in 0..=slowest_time {
+          ways = chances.ways_with(at, attempt, odds, seconds)
+          index = index_of(at, speed, seconds)
+          chances.ways[index] = max(chances.ways[index], ways)
+        }
+      }
+    }
+  }
+
+  chances
+}
+
+// The chance, from 0 to 1, of getting from the top of a stretch to the finish in `seconds` or less.
+pub fn Chances.within(self, at: StretchIndex, speed: Speed, seconds: Int) -> F64 {
+  F64(@ways_from(at, speed, seconds)) / F64(roll_count).powi(stretch_count - at)
+}
+
+// The ways to finish in `seconds` or less that begin with this attempt.
+pub fn Chances.ways_with(
+  self,
+  at: StretchIndex,
+  attempt: Attempt,
+  odds: Odds,
+  seconds: Int,
+) -> Int {
+  left = seconds - attempt.seconds
+  odds.clean * @ways_from(at + 1, attempt.speed, left)
+    + odds.wobble * @ways_from(at + 1, attempt.speed, left - wobble_seconds)
+}
+
+fn Chances.ways_from(self, at: Int, speed: Speed, seconds: Int) -> Int {
+  if seconds < 0 { return 0 }
+  if at == stretch_count { return 1 }
+
+  // No run takes longer than `slowest_time`, so any more time than that is no help.
+  @ways[index_of(at, speed, min(seconds, slowest_time))]
+}
+
+fn index_of(at: Int, speed: Speed, seconds: Int) -> Int {
+  (at * top_speed + speed - 1) * (slowest_time + 1) + seconds
+}
