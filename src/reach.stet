@@ -1,0 +1,101 @@
+// The finishing times that are still within a rider's reach, given perfect luck.
+import ./runs { Move, Run, Speed, attempt }
+import ./slope { Line, Slope, StretchIndex, stretch_count }
+
+// Whether, after this move, any moves at all could finish in less than `time`. Every move can come
+// off cleanly, and a wobble only adds time, so only clean stretches need to be looked at.
+pub spec fn can_beat(course: Slope, run: Run, move: Move, time: Int) -> Bool {
+  next = attempt(course, run.splits.size, run.speed, move)
+  can_finish_under(course, run.splits.size + 1, next.speed, time - run.splits.sum() - next.seconds)
+}
+
+pub spec fn can_finish_under(course: Slope, at: Int, speed: Speed, seconds: Int) -> Bool {
+  decreases stretch_count - at
+
+  if not (0 <= at < stretch_count) { return seconds > 0 }
+  any move: Move {
+    can_finish_under(
+      course,
+      at + 1,
+      attempt(course, at, speed, move).speed,
+      seconds - attempt(course, at, speed, move).seconds,
+    )
+  }
+}
+
+// The best finishing time that's still possible after this move.
+pub fn earliest_finish(course: Slope, run: Run, move: Move) -> Int {
+  require not run.is_over()
+  claim every time: Int { can_beat(course, run, move, time) == (result < time) }
+
+  next = attempt(course, run.at(), run.speed, move)
+  proof flat_out_is_quickest(course, run.at() + 1, next.speed)
+  run.clock() + next.seconds + flat_out(course, run.at() + 1, next.speed)
+}
+
+type Progress = Int where 0 <= it <= stretch_count
+
+// The time to the finish for a rider who always gathers speed on the quickest line.
+fn flat_out(course: Slope, at: Progress, speed: Speed) -> Int {
+  if at == stretch_count { return 0 }
+  next = attempt(course, at, speed, quickest_move(course, at, speed))
+  next.seconds + flat_out(course, at + 1, next.speed)
+}
+
+// Deep ruts can make a longer line the quickest.
+fn quickest_move(course: Slope, at: StretchIndex, speed: Speed) -> Move {
+  var quickest = Move { line: :rim, pace: :gather }
+  for line in [Line.face, :chute] {
+    move = Move { line, pace: :gather }
+    if attempt(course, at, speed, move).seconds < attempt(course, at, speed, quickest).seconds {
+      quickest = move
+    }
+  }
+
+  quickest
+}
+
+proof fn flat_out_is_quickest(course: Slope, at: Progress, speed: Speed) {
+  decreases stretch_count - at
+  claim every seconds: Int {
+    can_finish_under(course, at, speed, seconds) == (flat_out(course, at, speed) < seconds)
+  }
+
+  if at < stretch_count {
+    prove every next: Speed, seconds: Int {
+      can_finish_under(course, at + 1, next, seconds) == (flat_out(course, at + 1, next) < seconds)
+    } by {
+      flat_out_is_quickest(course, at + 1, next)
+    }
+
+    prove every move: Move {
+      flat_out(course, at, speed)
+        <= attempt(course, at, speed, move).seconds
+          + flat_out(course, at + 1, attempt(course, at, speed, move).speed)
+    } by {
+      no_move_beats_flat_out(course, at, speed, move)
+    }
+  }
+}
+
+proof fn no_move_beats_flat_out(course: Slope, at: StretchIndex, speed: Speed, move: Move) {
+  spec next = attempt(course, at, speed, move)
+  claim flat_out(course, at, speed) <= next.seconds + flat_out(course, at + 1, next.speed)
+
+  spec quickest = attempt(course, at, speed, quickest_move(course, at, speed))
+  prove quickest.seconds <= next.seconds
+  speed_never_slows(course, at + 1, next.speed, quickest.speed)
+}
+
+proof fn speed_never_slows(course: Slope, at: Progress, slow: Speed, fast: Speed) {
+  require slow <= fast
+  decreases stretch_count - at
+  claim flat_out(course, at, fast) <= flat_out(course, at, slow)
+
+  if at < stretch_count {
+    spec slow_next = attempt(course, at, slow, quickest_move(course, at, slow))
+    spec fast_next = attempt(course, at, fast, quickest_move(course, at, fast))
+    prove fast_next.seconds <= slow_next.seconds
+    speed_never_slows(course, at + 1, slow_next.speed, fast_next.speed)
+  }
+}
