@@ -1,5 +1,5 @@
 // The finishing times that are still within a rider's reach, given perfect luck.
-import ./runs { Move, Run, Speed, attempt }
+import ./runs { Move, Run, Speed, all_moves, attempt }
 import ./slope { Line, Slope, StretchIndex, stretch_count }
 
 // Whether, after this move, any moves at all could finish in less than `time`. Every move can come
@@ -7,6 +7,10 @@ import ./slope { Line, Slope, StretchIndex, stretch_count }
 pub spec fn can_beat(course: Slope, run: Run, move: Move, time: Int) -> Bool {
   next = attempt(course, run.splits.size, run.speed, move)
   can_finish_under(course, run.splits.size + 1, next.speed, time - run.splits.sum() - next.seconds)
+}
+
+pub spec fn is_beatable(course: Slope, run: Run, time: Int) -> Bool {
+  any move: Move { can_beat(course, run, move, time) }
 }
 
 pub spec fn can_finish_under(course: Slope, at: Int, speed: Speed, seconds: Int) -> Bool {
@@ -31,6 +35,47 @@ pub fn earliest_finish(course: Slope, run: Run, move: Move) -> Int {
   next = attempt(course, run.at(), run.speed, move)
   proof flat_out_is_quickest(course, run.at() + 1, next.speed)
   run.clock() + next.seconds + flat_out(course, run.at() + 1, next.speed)
+}
+
+// The best finishing time that's still possible with any move.
+pub fn earliest_of_all(course: Slope, run: Run) -> Int {
+  require not run.is_over()
+  claim every time: Int { is_beatable(course, run, time) == (result < time) }
+
+  proof flat_out_is_quickest(course, run.at(), run.speed)
+  prove every time: Int {
+    is_beatable(course, run, time)
+      == can_finish_under(course, run.at(), run.speed, time - run.clock())
+  }
+
+  run.clock() + flat_out(course, run.at(), run.speed)
+}
+
+// The moves that leave some chance of finishing in less than `time`.
+pub fn moves_that_can_beat(course: Slope, run: Run, time: Int) -> List<Move> {
+  require not run.is_over()
+  claim every move: Move { result.has(move) == can_beat(course, run, move, time) }
+
+  prove every move: Move { all_moves.has(move) }
+  var moves = List<Move>()
+  for index, move in all_moves {
+    invariant every other: Move {
+      moves.has(other) == (all_moves[..index].has(other) and can_beat(course, run, other, time))
+    }
+
+    if earliest_finish(course, run, move) < time { moves.push(move) }
+  }
+
+  moves
+}
+
+pub proof fn slower_is_easier_to_beat(course: Slope, run: Run, move: Move, time: Int) {
+  require not run.is_over()
+  claim every slower: Int {
+    if can_beat(course, run, move, time) and time <= slower { can_beat(course, run, move, slower) }
+  }
+
+  flat_out_is_quickest(course, run.at() + 1, attempt(course, run.at(), run.speed, move).speed)
 }
 
 type Progress = Int where 0 <= it <= stretch_count

@@ -1,5 +1,4 @@
 import ./chances { Chances }
-import ./runs { all_moves }
 import ./samples { ridden_slope, sample_slope, sure_roll }
 
 test "the earliest finish counts the clock, the move and a flat-out rest" {

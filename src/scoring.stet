@@ -4,7 +4,7 @@ pub const rider_count = 4
 
 pub type Slot = Int where 0 <= it < rider_count
 
-// The finishing times in starting order, with none for a crash.
+// The finishing times in starting order, with none for a crash or a run that's still to come.
 pub type Times = [Int?; rider_count]
 
 pub type Prize = Int where 0 <= it <= 25
@@ -15,6 +15,17 @@ pub table prize_for(place: Int) -> Prize {
   3    => 10
   4    => 5
   else => 0
+}
+
+pub fn time_to_beat(times: Times) -> Int? {
+  claim (result is none) == every time in times { time is none }
+  claim if result is some(best) {
+    times.has(best) and every time in times {
+      if time is some(other) { best <= other }
+    }
+  }
+
+  times.filter_map(time => time).min()
 }
 
 // A time has to be beaten, so of two equal times the one that was posted first stays ahead.

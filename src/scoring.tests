@@ -6,3 +6,8 @@ test all_points {
   [50, 50, 49, 50]         => [15, 10, 25, 5]
   [none, none, none, none] => [0, 0, 0, 0]
 }
+
+test time_to_beat {
+  [55, none, 52, none]     => 52
+  [none, none, none, none] => none
+}

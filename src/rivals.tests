@@ -1,0 +1,78 @@
+import ./dice
+import ./samples { ridden_slope, sample_slope, sure_roll }
+
+// Rides with perfect luck, and returns the time and the chance of getting down with those moves.
+fn lucky_run(times: Times, slot: Slot, temper: Temper) -> (Int, F64) {
+  var view = View { course: sample_slope(), times, slot }, run = Run.new(), upright = 1.0
+  while not run.is_over() {
+    move = decide(view, run, temper).move
+    leg = run.ride(edit view.course, move, sure_roll)
+    upright *= F64(216 - leg.attempt.risk.odds().crash) / 216.0
+  }
+
+  (run.clock(), upright)
+}
+
+fn chasing(best: Int) -> (Int, F64) { lucky_run([best, none, none, none], 3, :thrifty) }
+
+test "a rider takes only as much risk as the time to beat calls for" {
+  var upright_before = 0.0
+  for best in [44, 50, 60, 70, 85] {
+    (time, upright) = chasing(best)
+    expect time < best
+    expect upright > upright_before
+    upright_before = upright
+  }
+}
+
+test "a rider goes flat out when nothing less can win, but not for a tie" {
+  expect chasing(44).0 == 43
+  expect chasing(43).1 > 0.9
+}
+
+test "a rider who can't win races for the next place" {
+  expect 43 < lucky_run([30, 70, none, none], 3, :thrifty).0 < 70
+}
+
+test "the first rider allows for those to come, and a reckless one more so" {
+  alone = lucky_run([none; 4], 3, :thrifty).0
+  thrifty = lucky_run([none; 4], 0, :thrifty).0
+  reckless = lucky_run([none; 4], 0, :reckless).0
+  expect reckless < thrifty < alone
+}
+
+test "a rider steers around an exposed vent, and into exposed ash" {
+  var view = View { course: sample_slope(), times: [55, none, none, none], slot: 3 }
+  line = decide(view, Run.new(), :steady).move.line
+
+  var smooth = copy view
+  smooth.course.cut(0, line, :ash)
+  expect decide(smooth, Run.new(), :steady).move.line == line
+
+  view.course.cut(0, line, :vent)
+  expect decide(view, Run.new(), :steady).move.line != line
+}
+
+type Best = Int where 25 <= it <= 90
+
+// The chance table knows nothing of `earliest_finish`, so it's a second opinion on what can win.
+test "a rider with any chance to win keeps one" (seed: Int, best: Best, temper: Temper) {
+  var view = View { course: ridden_slope(seed), times: [best, none, none, none], slot: 1 }
+  var run = Run.new(), rng = random.stream(seed, 1)
+  while not run.is_over() {
+    chances = Chances.new(view.course)
+    left = best - 1 - run.clock()
+    move = decide(view, run, temper).move
+    attempt = runs.attempt(view.course, run.at(), run.speed, move)
+    expect (chances.ways_with(run.at(), attempt, attempt.risk.odds(), left) > 0)
+      == (chances.within(run.at(), run.speed, left) > 0.0)
+    _ = run.ride(edit view.course, move, dice.throw(edit rng))
+  }
+}
+
+test "a rider with few points bids what they have" (seed: Int) {
+  var rng = random.new(seed)
+  expect bid(:reckless, 1, edit rng) == 1
+  expect bid(:reckless, 0, edit rng) == 0
+  expect 2 <= bid(:reckless, 100, edit rng) <= 7
+}
