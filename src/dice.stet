@@ -41,16 +41,16 @@ pub data Risk { difficulty: Difficulty, ground: Ground? }
 pub fn Risk.ground_under(self, die: Die) -> Ground { @ground else ground_for(die) }
 
 // The lowest total of the two dice that stays upright on this ground.
-pub fn Risk.need(self, ground: Ground) -> Int { @difficulty + ground.roughness }
+pub fn Risk.danger(self, ground: Ground) -> Int { @difficulty + ground.roughness }
 
 pub fn Risk.outcome(self, roll: Roll) -> Outcome {
   total = roll.first + roll.second
-  need = @need(@ground_under(roll.ground))
-  if total < need { :crash } else if total < clean_need(need) { :wobble } else { :clean }
+  danger = @danger(@ground_under(roll.ground))
+  if total < danger { :crash } else if total < clean_total(danger) { :wobble } else { :clean }
 }
 
 // A roll that only just stays upright is a wobble, but a double six is always clean.
-fn clean_need(need: Int) -> Int { min(need + 2, 12) }
+fn clean_total(danger: Int) -> Int { min(danger + 2, 12) }
 
 // How many of the 216 rolls end each way.
 pub data Odds { clean: Int, wobble: Int, crash: Int }
@@ -66,9 +66,9 @@ pub fn Risk.odds(self) -> Odds {
 
   var crash = 0, not_clean = 0
   for die in 1..7 {
-    need = @need(@ground_under(die))
-    crash += pairs_below(need)
-    not_clean += pairs_below(clean_need(need))
+    danger = @danger(@ground_under(die))
+    crash += pairs_below(danger)
+    not_clean += pairs_below(clean_total(danger))
   }
 
   Odds { clean: roll_count - not_clean, wobble: not_clean - crash, crash }
