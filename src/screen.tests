@@ -1,0 +1,69 @@
+import ./dice { Roll }
+import ./runs { Move }
+import ./samples { sample_slope, sure_roll }
+
+fn scarred_slope() -> Slope {
+  var course = sample_slope()
+  course.cut(0, :chute, :vent)
+  course.cut(0, :face, :ash)
+  course.cut(0, :face, :ash)
+  course
+}
+
+test "the map shows lengths, bends, exposed ground and ruts" {
+  expect map(scarred_slope()) == """
+       Stretch              Rim     Face         Chute
+    1  Ash Apron            130m ?  120m ash ||  110m vent |
+    2  Devil's Hook (bend)  110m ?   90m ?        60m ?
+    3  Long Scoria          200m ?  180m ?       160m ?
+    4  Glass Gully          120m ?  100m ?        80m ?
+    5  The Kiln (bend)      100m ?   80m ?        60m ?
+    6  Black Dunes          170m ?  150m ?       130m ?
+    """
+}
+
+test "the menu shows each move's odds, and marks those that can't win" {
+  view = View { course: scarred_slope(), times: [44, none, none, none], slot: 1 }
+  expect menu(view, Run.new()) == """
+    Stretch 1: Ash Apron. Speed 2, clock 0s, 44s to beat.
+       Move          Ground  Speed  Time  Crash         Wobble  At best
+    1  rim brake     ?           1   17s  0/216   0.0%    1.9%  56s too slow
+    2  rim gather    ?           3   11s  4/216   1.9%    7.4%  44s too slow
+    3  face brake    ash ||      1   13s   0/36   0.0%    2.8%  52s too slow
+    4  face gather   ash ||      3    8s   1/36   2.8%   13.9%  41s
+    5  chute brake   vent |      1   13s   6/36  16.7%   25.0%  52s too slow
+    6  chute gather  vent |      3    9s  15/36  41.7%   30.6%  42s
+    """
+}
+
+test "for every risk, the printed odds are the share of rolls that crash" {
+  risk = Risk {
+    difficulty: each(-2..=8),
+    ground: each(none, Ground.ash, :cinders, :rubble, :boulders, :vent),
+  }
+
+  var crashes = 0
+  for ground in 1..=6 {
+    for first in 1..=6 {
+      for second in 1..=6 {
+        if risk.outcome(Roll { ground, first, second }) == :crash { crashes += 1 }
+      }
+    }
+  }
+
+  shown = crash_odds(risk)
+  [top, bottom] = shown.split('/').filter_map(part => part.to_int()) else panic("not a fraction")
+  expect top * 216 == crashes * bottom
+}
+
+test "a run is told roll by roll" {
+  var course = scarred_slope(), run = Run.new()
+  dive = Move { line: :chute, pace: :gather }
+  expect story(run.ride(edit course, dive, Roll { ground: 1, first: 3, second: 4 }))
+    == "Against danger 7 you roll 3+4: a wobble! 9s becomes 11s."
+  expect story(run.ride(edit course, dive, sure_roll))
+    == "The ground die is 1: you find smooth ash.\nAgainst danger 4 you roll 6+6: clean through in 5s."
+  expect story(run.ride(edit course, dive, Roll { ground: 4, first: 1, second: 4 }))
+    .ends_with("lava rubble (danger +2).\nAgainst danger 6 you roll 1+4: CRASH!")
+  expect result(course, run) == "crashed at Long Scoria"
+}
