@@ -6,6 +6,24 @@ import ./rivals { View }
 import ./runs { Leg, Run, all_moves, wobble_seconds }
 import ./scoring { time_to_beat }
 import ./slope { Line, Slope, Track, stretch_count }
+import ./standings { Rider, Standings }
+
+pub const rules = """
+  THE HEAT  Four riders go down six stretches, one rider at a time. The quickest
+    score 25, 15, 10 and 5 points. A tie goes to whoever posted the time first.
+  A STRETCH  Pick a line, and either brake (speed -1) or gather (speed +1).
+    Speed starts at 2 and stays from 1 to 5, which is from 8 to 16 m/s.
+    The rim is long with grip 3, the face has grip 2, and the chute is short
+    with grip 1. "At best" is your finish if all else goes flat out and clean.
+  THE ROLL  Danger = speed + ground + ruts - grip, and 1 more on a bend.
+    Roll two dice. Below the danger you crash, and score nothing in this heat.
+    At the danger or 1 above, you wobble and lose 2s. A double six is clean.
+  THE GROUND  The first sled on a line marked ? rolls a third die to expose it:
+    1-2 ash +0, 3 cinders +1, 4 rubble +2, 5 boulders +3, 6 vent +4.
+    The crash odds count that die too. The ground then stays for the heat.
+  RUTS  Every sled cuts a rut, marked |, which saves 1s and adds 1 danger.
+  TYPE  A move's number or name (6, chute gather, cg), map, standings or quit.
+  """
 
 pub fn map(course: Slope) -> Text {
   var rows: List<List<Text>> = [["", "Stretch", "Rim", "Face", "Chute"]]
@@ -94,7 +112,86 @@ table description(ground: Ground) -> Str {
   :vent     => "a hissing steam vent (danger +4)"
 }
 
-pub fn result(course: Slope, run: Run) -> Text {
+pub fn start_line(view: View, rider: Rider) -> Text {
+  target = if time_to_beat(view.times) is some(time) {
+    "{time}s to beat"
+  } else {
+    "no time to beat"
+  }
+
+  "--- {rider.title}: {ordinal(view.slot + 1)} down, {target} ---"
+}
+
+// A computer rider's run, with the time that they were aiming for on each stretch.
+pub fn rival_legs(course: Slope, legs: [(Int, Leg)]) -> Text {
+  var rows: List<List<Text>> = [["Stretch", "Aim", "Move", "Ground", "Crash", "Danger", "Roll", ""]]
+  for (aim, leg) in legs {
+    rows.push([
+      course.site(leg.at).title,
+      "{aim}s",
+      "{leg.move.line.name} {leg.move.pace.name}",
+      if leg.attempt.risk.ground is none { "? {leg.ground.name}" } else { leg.ground.name },
+      crash_odds(leg.attempt.risk),
+      "{leg.attempt.risk.danger(leg.ground)}",
+      "{leg.roll.first}+{leg.roll.second}",
+      match leg.outcome {
+        :clean => ""
+        :wobble => "wobble"
+        :crash => "CRASH"
+      },
+    ])
+  }
+
+  columns(rows, [:left, :right, :left, :left, :right, :right])
+}
+
+// `view` doesn't have this run's time yet.
+pub fn finish_line(view: View, rider: Rider, run: Run) -> Text {
+  line = "{rider.title}: {result(view.course, run)}"
+  time = run.finishing_time() else return "{line}."
+  best = time_to_beat(view.times) else return "{line}, the first time on the board."
+  if time < best { return "{line}, into the lead by {best - time}s!" }
+  if time == best {
+    "{line}, but a tie isn't enough."
+  } else {
+    "{line}, {time - best}s off the lead."
+  }
+}
+
+// The finishers in order, and then those who crashed.
+pub fn results(view: View, order: [Rider], finished: [Run]) -> Text {
+  var rows: List<List<Text>> = [["", "Rider", "Run", "Points"]]
+  slots = List.filled_by(order.size, slot => slot)
+  for slot in slots.sorted_by(slot => -scoring.points(view.times, slot)) {
+    rows.push([
+      if scoring.place(view.times, slot) is some(place) { ordinal(place) } else { "out" },
+      order[slot].title,
+      result(view.course, finished[slot]),
+      "+{scoring.points(view.times, slot)}",
+    ])
+  }
+
+  columns(rows, [:left, :left, :left, :right])
+}
+
+pub fn standings_table(table: Standings) -> Text {
+  var rows: List<List<Text>> = [["", "Standings", "Points"]]
+  for rider in Rider.all.sorted_by(rider => table.rank(rider)) {
+    rows.push([ordinal(table.rank(rider)), rider.title, "{table.points(rider)}"])
+  }
+
+  columns(rows, [:left, :left, :right])
+}
+
+// There are only four riders.
+table ordinal(number: Int) -> Str {
+  1    => "1st"
+  2    => "2nd"
+  3    => "3rd"
+  else => "4th"
+}
+
+fn result(course: Slope, run: Run) -> Text {
   time = run.finishing_time() else return "crashed at {course.site(run.at()).title}"
   "{run.splits.map(split => "{split}").join(" + ")} = {time}s"
 }

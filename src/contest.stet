@@ -1,0 +1,89 @@
+// Runs the contest, and talks with the player.
+import io
+import random
+import ./commands
+import ./dice
+import ./rivals { Temper, View }
+import ./runs { Leg, Run }
+import ./scoring { rider_count }
+import ./screen
+import ./slope
+import ./standings { Rider, Standings }
+
+type Contest { rng: random.Rng, input: io.Reader, standings: Standings }
+
+// The player has typed quit, or their input has ended.
+type Quit {}
+
+pub fn play(take rng: random.Rng, take input: io.Reader) {
+  var contest = Contest { rng, input, standings: Standings.new() }
+  contest.play_heat() catch Quit(_) { say("You shoulder your sled and walk down.") }
+}
+
+fn Contest.play_heat(edit self) {
+  var view = View { course: slope.draw(edit @rng), times: [none; rider_count], slot: 0 }
+  order = copy Rider.all[..]
+  var finished = List<Run>()
+  for slot, rider in order {
+    view.slot = slot
+    run = if rivals.temper_of(rider) is some(temper) {
+      @rival_run(edit view, rider, temper)
+    } else {
+      @player_run(edit view)
+    }
+
+    view.times[slot] = run.finishing_time()
+    finished.push(run)
+  }
+
+  for slot, rider in order { @standings.award(rider, scoring.points(view.times, slot)) }
+  say(screen.results(view, order, finished))
+}
+
+fn Contest.rival_run(edit self, edit view: View, rider: Rider, temper: Temper) -> Run {
+  say(screen.start_line(view, rider))
+  var run = Run.new(), legs = List<(Int, Leg)>()
+  while not run.is_over() {
+    decision = rivals.decide(view, run, temper)
+    legs.push((decision.aim, run.ride(edit view.course, decision.move, dice.throw(edit @rng))))
+  }
+
+  Console.print(screen.rival_legs(view.course, legs))
+  Console.print(screen.finish_line(view, rider, run))
+  run
+}
+
+fn Contest.player_run(edit self, edit view: View) -> Run {
+  say(screen.start_line(view, :you))
+  Console.print(screen.map(view.course))
+  var run = Run.new()
+  while not run.is_over() {
+    say(screen.menu(view, run))
+    move = @ask(view, "Your move? (1 to 6, or such as \"face brake\")", commands.parse_move)
+    Console.print(screen.story(run.ride(edit view.course, move, dice.throw(edit @rng))))
+  }
+
+  Console.print(screen.finish_line(view, :you, run))
+  run
+}
+
+// Asks until `parse` accepts a line, and answers any requests on the way.
+fn Contest.ask<T: Owned>(edit self, view: View, question: Str, parse: fn(Str) -> T?) -> T {
+  loop {
+    Console.print(question)
+    bytes = @input.read_line() else fail Quit {}
+    line = bytes.utf8_lossy()
+    if parse(line) is some(answer) { return answer }
+    match commands.parse_request(line) {
+      some(:help) => Console.print(screen.rules)
+      some(:map) => Console.print(screen.map(view.course))
+      some(:standings) => Console.print(screen.standings_table(@standings))
+      some(:quit) => fail Quit {}
+      none =>
+        Console.print("That isn't a choice here. You can also type help, map, standings or quit.")
+    }
+  }
+}
+
+// Prints a new paragraph.
+fn say(text: Str) { Console.print("\n{text}") }
