@@ -8,21 +8,33 @@ import ./runs { Leg, Run }
 import ./scoring { rider_count }
 import ./screen
 import ./slope
-import ./standings { Rider, Standings }
+import ./standings { Bids, Points, Rider, Standings }
 
 type Contest { rng: random.Rng, input: io.Reader, standings: Standings }
 
 // The player has typed quit, or their input has ended.
 type Quit {}
 
-pub fn play(take rng: random.Rng, take input: io.Reader) {
+pub fn play(heats: Int, take rng: random.Rng, take input: io.Reader) {
   var contest = Contest { rng, input, standings: Standings.new() }
-  contest.play_heat() catch Quit(_) { say("You shoulder your sled and walk down.") }
+  Console.print(screen.introduction)
+  for heat in 1..=heats {
+    say("=== Heat {heat} of {heats} ===")
+    contest.play_heat() catch Quit(_) {
+      say("You shoulder your sled and walk down.")
+      return
+    }
+
+    say(screen.standings_table(contest.standings))
+  }
+
+  say(screen.champions(contest.standings))
 }
 
 fn Contest.play_heat(edit self) {
   var view = View { course: slope.draw(edit @rng), times: [none; rider_count], slot: 0 }
-  order = copy Rider.all[..]
+  Console.print("Fresh ash covers the slope.\n{screen.map(view.course)}")
+  order = @auction(view)
   var finished = List<Run>()
   for slot, rider in order {
     view.slot = slot
@@ -40,6 +52,33 @@ fn Contest.play_heat(edit self) {
   say(screen.results(view, order, finished))
 }
 
+// Returns the starting order. The bids are sealed, so none is shown until all are in.
+fn Contest.auction(edit self, view: View) -> List<Rider> {
+  var bids: Bids = [0; rider_count]
+  for rider in Rider.all {
+    bids[Int(rider)] = if rivals.temper_of(rider) is some(temper) {
+      rivals.bid(temper, @standings.points(rider), edit @rng)
+    } else {
+      @player_bid(view)
+    }
+  }
+
+  order = @standings.hold_auction(bids, edit @rng)
+  say(screen.starting_order(order, bids, @standings))
+  order
+}
+
+fn Contest.player_bid(edit self, view: View) -> Points {
+  claim if succeeds { @standings.can_afford(:you, result) }
+
+  say("Everyone pays their bid in points, and the highest bid starts last.")
+  loop {
+    bid = @ask(view, "Your bid? (0 to {@standings.points(:you)})", commands.parse_bid)
+    if @standings.can_afford(:you, bid) { return bid }
+    Console.print("You can't bid {bid}.")
+  }
+}
+
 fn Contest.rival_run(edit self, edit view: View, rider: Rider, temper: Temper) -> Run {
   say(screen.start_line(view, rider))
   var run = Run.new(), legs = List<(Int, Leg)>()
@@ -55,7 +94,7 @@ fn Contest.rival_run(edit self, edit view: View, rider: Rider, temper: Temper) -
 
 fn Contest.player_run(edit self, edit view: View) -> Run {
   say(screen.start_line(view, :you))
-  Console.print(screen.map(view.course))
+  if view.slot > 0 { Console.print(screen.map(view.course)) }
   var run = Run.new()
   while not run.is_over() {
     say(screen.menu(view, run))

@@ -3,19 +3,40 @@ import server/scenarios { run_command }
 
 fn with_tool(scene: fn()) { scenarios.run(main, autostart: false, scene) }
 
-test "a heat is played to its results" with scenarios {
+// Bids nothing and crawls down the rim. Whatever a crash leaves over is refused at the next bid.
+fn careful_heats(count: Int) -> Text { ("0\n" + "rim brake\n".repeat(6)).repeat(count) }
+
+test "a contest has four heats and a champion" with scenarios {
   with_tool(() => {
-    game = run_command("--seed 1", input: "rim brake\n".repeat(6))
+    game = run_command("--seed 1", input: careful_heats(4))
     expect game.exit_code == 0 and game.stderr == ""
-    expect game.stdout.contains("--- Tephra: 4th down") and game.stdout.contains("+25\n")
+    expect game.stdout.count("=== Heat") == 4 and game.stdout.count("4th down") == 4
+    expect game.stdout.contains("champion of the Cinders")
+  })
+}
+
+test "a bid has to be affordable, and the highest starts last" with scenarios {
+  with_tool(() => {
+    output = run_command("--seed 1", input: "16\n-1\nrim brake\n15\n").stdout
+    expect output.contains("You can't bid 16.") and output.contains("You can't bid -1.")
+    expect output.contains("4th     You      15            0\n")
+    expect output.contains("--- You: 4th down")
+  })
+}
+
+test "a contest needs at least one heat" with scenarios {
+  with_tool(() => {
+    expect run_command("--heats 0").exit_code == 2
+    expect run_command("--heats 1", input: careful_heats(1)).stdout.contains("Standings")
   })
 }
 
 test "requests and mistakes don't use up a move or change the dice" with scenarios {
   with_tool(() => {
-    plain = run_command("--seed 1", input: "1\n".repeat(6)).stdout
-    chatty = run_command("--seed 1", input: "help\nmap\nstandings\n\n7\n" + "1\n".repeat(6)).stdout
-    expect chatty.contains("THE ROLL") and chatty.contains("Standings")
+    plain = run_command("--seed 1", input: "0\n" + "1\n".repeat(6)).stdout
+    chatty =
+      run_command("--seed 1", input: "0\nhelp\nmap\nstandings\n\n7\n" + "1\n".repeat(6)).stdout
+    expect chatty.contains("THE ROLL") and chatty.count("Standings") == 2
     expect chatty.count("That isn't a choice") == 2
     expect chatty.cut_text("Against").1 == plain.cut_text("Against").1
   })
@@ -23,7 +44,7 @@ test "requests and mistakes don't use up a move or change the dice" with scenari
 
 test "quit, or the end of the input, leaves the game" with scenarios {
   with_tool(() => {
-    game = run_command("", input: each("quit\n1\n", ""))
+    game = run_command("", input: each("quit\n1\n", "0\nq\n1\n", "", "0"))
     expect game.exit_code == 0 and game.stdout.ends_with("walk down.\n")
     expect not game.stdout.contains("Against")
   })

@@ -6,7 +6,14 @@ import ./rivals { View }
 import ./runs { Leg, Run, all_moves, wobble_seconds }
 import ./scoring { time_to_beat }
 import ./slope { Line, Slope, Track, stretch_count }
-import ./standings { Rider, Standings }
+import ./standings { Bids, Rider, Standings }
+
+pub const introduction = """
+  You race steady Vesna, reckless Bruno and thrifty Tephra down a volcano.
+  Late starters know the time to beat and the hazards that others have found,
+  so you bid for your place. A finish scores 25, 15, 10 or 5, and a crash 0.
+  Type help at any time for the rules.
+  """
 
 pub const rules = """
   THE HEAT  Four riders go down six stretches, one rider at a time. The quickest
@@ -22,6 +29,9 @@ pub const rules = """
     1-2 ash +0, 3 cinders +1, 4 rubble +2, 5 boulders +3, 6 vent +4.
     The crash odds count that die too. The ground then stays for the heat.
   RUTS  Every sled cuts a rut, marked |, which saves 1s and adds 1 danger.
+  THE BIDS  Before each heat, everyone makes a sealed bid and pays it in points.
+    A higher bid starts later. Of equal bids, the rider who trails starts later.
+    Whoever has the most points after the last heat is the champion.
   TYPE  A move's number or name (6, chute gather, cg), map, standings or quit.
   """
 
@@ -112,6 +122,15 @@ table description(ground: Ground) -> Str {
   :vent     => "a hissing steam vent (danger +4)"
 }
 
+pub fn starting_order(order: [Rider], bids: Bids, table: Standings) -> Text {
+  var rows: List<List<Text>> = [["Starts", "Rider", "Bid", "Points left"]]
+  for slot, rider in order {
+    rows.push([ordinal(slot + 1), rider.title, "{bids[Int(rider)]}", "{table.points(rider)}"])
+  }
+
+  columns(rows, [:left, :left, :right, :right])
+}
+
 pub fn start_line(view: View, rider: Rider) -> Text {
   target = if time_to_beat(view.times) is some(time) {
     "{time}s to beat"
@@ -181,6 +200,15 @@ pub fn standings_table(table: Standings) -> Text {
   }
 
   columns(rows, [:left, :left, :right])
+}
+
+pub fn champions(table: Standings) -> Text {
+  leaders = Rider.all.filter(rider => table.rank(rider) == 1)
+  match leaders {
+    [:you] => "You are the champion of the Cinders!"
+    [rider] => "{rider.title} is the champion of the Cinders."
+    else => "{leaders.map(rider => rider.title).join(" and ")} share the title."
+  }
 }
 
 // There are only four riders.

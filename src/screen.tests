@@ -67,3 +67,13 @@ test "a run is told roll by roll" {
     .ends_with("lava rubble (danger +2).\nAgainst danger 6 you roll 1+4: CRASH!")
   expect result(course, run) == "crashed at Long Scoria"
 }
+
+test "riders who are level at the end share the title" {
+  var table = Standings.new()
+  table.award(:bruno, 25)
+  expect champions(table) == "Bruno is the champion of the Cinders."
+  table.award(:you, 25)
+  expect champions(table) == "You and Bruno share the title."
+  table.award(:you, 5)
+  expect champions(table) == "You are the champion of the Cinders!"
+}

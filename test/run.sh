@@ -6,7 +6,7 @@ yes 1 | head -n 100 > moves
 "$PROGRAM" --seed 7 < moves > first
 cat moves | "$PROGRAM" --seed 7 > second
 diff first second
-grep -q 'Tephra' first
+grep -q 'Heat 4 of 4' first
 
 "$PROGRAM" --help | grep -q usage
 
