@@ -74,5 +74,5 @@ test "a rider with few points bids what they have" (seed: Int) {
   var rng = random.new(seed)
   expect bid(:reckless, 1, edit rng) == 1
   expect bid(:reckless, 0, edit rng) == 0
-  expect 2 <= bid(:reckless, 100, edit rng) <= 7
+  expect 3 <= bid(:reckless, 100, edit rng) <= 8
 }
