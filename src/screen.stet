@@ -111,7 +111,13 @@ pub fn story(leg: Leg) -> Text {
   }
 
   danger = leg.attempt.risk.danger(leg.ground)
-  "{discovery}Against danger {danger} you roll {leg.roll.first}+{leg.roll.second}: {ending}"
+  pace = match leg.move.pace {
+    :brake => "brake"
+    :gather => "gather speed"
+  }
+
+  "You take the {leg.move.line.name} and {pace}.\n"
+    + "{discovery}Against danger {danger} you roll {leg.roll.first}+{leg.roll.second}: {ending}"
 }
 
 table description(ground: Ground) -> Str {

@@ -60,9 +60,12 @@ test "a run is told roll by roll" {
   var course = scarred_slope(), run = Run.new()
   dive = Move { line: :chute, pace: :gather }
   expect story(run.ride(edit course, dive, Roll { ground: 1, first: 3, second: 4 }))
-    == "Against danger 7 you roll 3+4: a wobble! 9s becomes 11s."
-  expect story(run.ride(edit course, dive, sure_roll))
-    == "The ground die is 1: you find smooth ash.\nAgainst danger 4 you roll 6+6: clean through in 5s."
+    == "You take the chute and gather speed.\nAgainst danger 7 you roll 3+4: a wobble! 9s becomes 11s."
+  expect story(run.ride(edit course, dive, sure_roll)) == """
+    You take the chute and gather speed.
+    The ground die is 1: you find smooth ash.
+    Against danger 4 you roll 6+6: clean through in 5s.
+    """
   expect story(run.ride(edit course, dive, Roll { ground: 4, first: 1, second: 4 }))
     .ends_with("lava rubble (danger +2).\nAgainst danger 6 you roll 1+4: CRASH!")
   expect result(course, run) == "crashed at Long Scoria"
