@@ -1,0 +1,168 @@
+#!/usr/bin/env python3
+"""Referees whole contests of the built program, $PROGRAM, from what it prints.
+
+It shares no code with the game. It keeps its own slope and scores by the rules in README.md, and
+checks every printed chance, roll, time and total, and every choice of a computer rider.
+"""
+import collections
+import functools
+import itertools
+import os
+import random
+import re
+import subprocess
+from fractions import Fraction
+
+GRIP = {"rim": 3, "face": 2, "chute": 1}
+ROUGHNESS = {"ash": 0, "cinders": 1, "rubble": 2, "boulders": 3, "vent": 4}
+GROUND_DIE = ["ash", "ash", "cinders", "rubble", "boulders", "vent"]
+MOVES = list(itertools.product(GRIP, ["brake", "gather"]))
+FACES = range(1, 7)
+
+tally = collections.Counter()
+
+
+def outcome(danger, total):
+    if total < danger:
+        return "crash"
+    return "wobble" if total <= danger + 1 and total != 12 else "clean"
+
+
+class Slope:
+    def __init__(self, heat):
+        rows = re.findall(r"^\d  (.+?) +(\d+)m \? +(\d+)m \? +(\d+)m \?$", heat, re.M)[:6]
+        self.bend = ["(bend)" in row[0] for row in rows]
+        self.length = [dict(zip(GRIP, map(int, row[1:]))) for row in rows]
+        self.ground = {}
+        self.ruts = collections.Counter()
+
+    def attempt(self, at, speed, line, pace):
+        """Returns the new speed, the clean time, and the danger apart from the ground."""
+        speed = max(speed - 1, 1) if pace == "brake" else min(speed + 1, 5)
+        ruts = self.ruts[at, line]
+        seconds = -(-self.length[at][line] // (6 + 2 * speed)) - ruts
+        return speed, seconds, speed + ruts + self.bend[at] - GRIP[line]
+
+    def crash_odds(self, at, speed, line, pace):
+        difficulty = self.attempt(at, speed, line, pace)[2]
+        crashes = sum(
+            outcome(difficulty + ROUGHNESS[self.ground.get((at, line), ground)], a + b) == "crash"
+            for ground in GROUND_DIE for a in FACES for b in FACES
+        )
+        return Fraction(crashes, 216)
+
+    def earliest(self, at, speed):
+        """Returns the least time to the finish after each move, by trying all that could follow."""
+        @functools.cache
+        def after(at, speed, move):
+            speed, seconds, _ = self.attempt(at, speed, *move)
+            return seconds + (min(after(at + 1, speed, then) for then in MOVES) if at < 5 else 0)
+
+        return {move: after(at, speed, move) for move in MOVES}
+
+
+def rival_legs(text):
+    row = r"\d+s +(\w+) (\w+) +(?:\? )?(\w+) +(\d+/\d+) +(-?\d+) +(\d)\+(\d) *(\w*)$"
+    for line, pace, ground, odds, danger, a, b, result in re.findall(row, text, re.M):
+        move = (line, pace)
+        yield move, {move: odds}, ground, int(danger), int(a) + int(b), result.lower() or "clean"
+
+
+def player_legs(text):
+    for leg in re.split(r"^Stretch \d:", text, flags=re.M)[1:]:
+        menu = re.findall(r"^\d  (\w+) (\w+) .* (\d+/\d+) ", leg, re.M)
+        odds = {(line, pace): shown for line, pace, shown in menu}
+        assert len(odds) == 6
+        move = re.search(r"You take the (\w+) and (\w+)", leg).groups()
+        die = re.search(r"The ground die is (\d)", leg)
+        ground = GROUND_DIE[int(die[1]) - 1] if die else re.search(" ".join(move) + r" +(\w+)", leg)[1]
+        danger, a, b, result = re.search(r"danger (-?\d+) you roll (\d)\+(\d): (?:a )?(\w+)", leg).groups()
+        yield move, odds, ground, int(danger), int(a) + int(b), result.lower()
+
+
+def check_run(slope, rider, text, best):
+    """Returns the run's finishing time, or None for a crash."""
+    speed, splits = 2, []
+    legs = list(player_legs(text) if rider == "You" else rival_legs(text))
+    for at, (move, odds, ground, danger, total, result) in enumerate(legs):
+        for offered, shown in odds.items():
+            assert Fraction(shown) == slope.crash_odds(at, speed, *offered)
+        if rider != "You" and best is not None:
+            winning = [m for m, time in slope.earliest(at, speed).items() if sum(splits) + time < best]
+            assert move in winning or not winning
+            tally["choices where only some moves could win"] += 0 < len(winning) < 6
+
+        chance = float(Fraction(odds[move]))
+        tally["expected crashes"] += chance
+        tally["variance"] += chance * (1 - chance)
+        speed, seconds, difficulty = slope.attempt(at, speed, *move)
+        assert slope.ground.setdefault((at, move[0]), ground) == ground
+        slope.ruts[at, move[0]] += 1
+        assert danger == difficulty + ROUGHNESS[ground]
+        assert result == outcome(danger, total)
+        if result == "crash":
+            assert at == len(legs) - 1 and f"{rider}: crashed at" in text
+            tally["crashes"] += 1
+            return None
+        splits.append(seconds + (2 if result == "wobble" else 0))
+
+    assert len(splits) == 6
+    assert f"{rider}: {' + '.join(map(str, splits))} = {sum(splits)}s" in text
+    return sum(splits)
+
+
+def check_heat(heat, points):
+    bids = re.findall(r"^\d\w\w +(\w+) +(\d+) +(\d+)$", heat, re.M)
+    assert sorted(rider for rider, _, _ in bids) == sorted(points)
+    priority = [(int(bid), -points[rider]) for rider, bid, _ in bids]
+    assert priority == sorted(priority)
+    for rider, bid, left in bids:
+        points[rider] -= int(bid)
+        assert points[rider] == int(left)
+
+    slope, times = Slope(heat), {}
+    for (rider, _, _), text in zip(bids, heat.split("\n--- ")[1:], strict=True):
+        best = min(times.values(), default=None)
+        assert text.startswith(rider)
+        assert (f" {best}s to beat" if best else "no time to beat") in text.splitlines()[0]
+        if time := check_run(slope, rider, text, best):
+            times[rider] = time
+
+    for rider, prize in zip(sorted(times, key=times.get), [25, 15, 10, 5]):
+        points[rider] += prize
+    standings = re.findall(r"^(\d)\w\w +(\w+) +(\d+)$", heat.split("Standings")[1], re.M)
+    assert {rider: int(total) for _, rider, total in standings} == points
+    for rank, rider, _ in standings:
+        assert int(rank) == 1 + sum(other > points[rider] for other in points.values())
+
+
+def check_contest(seed):
+    # A digit from 1 to 6 is both a move and a bid. Whatever doesn't fit the prompt is asked again.
+    typed = "\n".join(random.Random(seed).choices("01112334556", k=2000))
+    output = subprocess.run(
+        [os.environ["PROGRAM"], "--seed", str(seed)],
+        input=typed, text=True, capture_output=True, check=True,
+    ).stdout
+    assert output.endswith("\n") and max(map(len, output.splitlines())) <= 80
+
+    points = dict.fromkeys(["You", "Vesna", "Bruno", "Tephra"], 15)
+    heats = output.split("=== Heat")[1:]
+    assert len(heats) == 4
+    for heat in heats:
+        check_heat(heat, points)
+    for rider, total in points.items():
+        assert (rider in output.splitlines()[-1]) == (total == max(points.values()))
+
+
+for seed in range(300):
+    try:
+        check_contest(seed)
+    except Exception:
+        print(f"The contest with seed {seed} broke a rule.")
+        raise
+
+print(dict(tally))
+assert tally["choices where only some moves could win"] > 1000
+
+# The dice are fair: sleds crash as often as the printed odds say, within four standard deviations.
+assert abs(tally["crashes"] - tally["expected crashes"]) < 4 * tally["variance"] ** 0.5
