@@ -101,12 +101,14 @@ pub fn Run.ride(edit self, edit course: Slope, move: Move, roll: Roll) -> Leg {
   spec at = (old self).at()
   spec offered = attempt(old course, at, old @speed, move)
   claim result.attempt == offered and result.outcome == offered.risk.outcome(roll)
-  claim @has_crashed == (result.outcome == :crash)
+  claim @has_crashed == (result.outcome == :crash) and @speed == offered.speed
   claim @splits == match result.outcome {
     :clean => old @splits + [offered.seconds]
     :wobble => old @splits + [offered.seconds + wobble_seconds]
     :crash => old @splits
   }
+
+  claim every index: StretchIndex { course.site(index) == (old course).site(index) }
 
   // Even a crash exposes and ruts the line that was ridden, and no other.
   spec before = (old course).track(at, move.line)

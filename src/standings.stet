@@ -27,7 +27,7 @@ pub fn Standings.can_afford(self, rider: Rider, bid: Int) -> Bool { 0 <= bid <= 
 // Takes every bid, and returns the riders in starting order. Of two equal bids, the rider with
 // fewer points starts later, and lots decide what's still level.
 pub fn Standings.hold_auction(edit self, bids: Bids, edit rng: random.Rng) -> List<Rider> {
-  require every rider in Rider.all { @can_afford(rider, bids[Int(rider)]) }
+  proved require every rider in Rider.all { @can_afford(rider, bids[Int(rider)]) }
 
   claim every rider: Rider {
     @points(rider) == (old self).points(rider) - bids[Int(rider)]
