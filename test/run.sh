@@ -13,3 +13,25 @@ grep -q 'Heat 4 of 4' first
 code=0
 "$PROGRAM" --seed x < /dev/null 2> /dev/null || code=$?
 [ "$code" = 2 ]
+
+# A prompt is printed before the program waits, even into a pipe. The input stays open until then.
+mkfifo keys
+"$PROGRAM" --seed 7 < keys > live &
+exec 3> keys
+tries=0
+until grep -q 'Your bid' live; do
+  tries=$((tries + 1))
+  [ "$tries" -le 300 ]
+  sleep 0.1
+done
+exec 3>&-
+wait $!
+
+# A huge line and a line that isn't UTF-8 are refused like any other mistake.
+{ head -c 10000000 /dev/zero | tr '\0' x; printf '\n\377\376\n'; } > junk
+"$PROGRAM" --seed -9223372036854775808 < junk > refused
+[ "$(grep -c "isn't a choice" refused)" = 2 ]
+
+# A long contest reaches its end. A player with no points left can still bid 0.
+yes "$(printf '0\nface brake')" | head -n 20000 > many
+"$PROGRAM" --seed 7 --heats 1000 < many | tail -n 1 | grep -Eq 'champion|share the title'
