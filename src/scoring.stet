@@ -7,13 +7,13 @@ pub type Slot = Int where 0 <= it < rider_count
 // The finishing times in starting order, with none for a crash or a run that's still to come.
 pub type Times = [Int?; rider_count]
 
-pub type Prize = Int where 0 <= it <= 25
+pub type Prize = Int where 0 <= it <= 30
 
 pub table prize_for(place: Int) -> Prize {
-  1    => 25
-  2    => 15
-  3    => 10
-  4    => 5
+  1    => 30
+  2    => 12
+  3    => 6
+  4    => 2
   else => 0
 }
 

@@ -11,13 +11,13 @@ import ./standings { Bids, Rider, Standings }
 pub const introduction = """
   You race steady Vesna, reckless Bruno and thrifty Tephra down a volcano.
   Late starters know the time to beat and the hazards that others have found,
-  so you bid for your place. A finish scores 25, 15, 10 or 5, and a crash 0.
+  so you bid for your place. A finish scores 30, 12, 6 or 2, and a crash 0.
   Type help at any time for the rules.
   """
 
 pub const rules = """
   THE HEAT  Four riders go down six stretches, one rider at a time. The quickest
-    score 25, 15, 10 and 5 points. A tie goes to whoever posted the time first.
+    score 30, 12, 6 and 2 points. A tie goes to whoever posted the time first.
   A STRETCH  Pick a line, and either brake (speed -1) or gather (speed +1).
     Speed starts at 2 and stays from 1 to 5, which is from 8 to 16 m/s.
     The rim is long with grip 3, the face has grip 2, and the chute is short

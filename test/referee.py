@@ -128,7 +128,7 @@ def check_heat(heat, points):
         if time := check_run(slope, rider, text, best):
             times[rider] = time
 
-    for rider, prize in zip(sorted(times, key=times.get), [25, 15, 10, 5]):
+    for rider, prize in zip(sorted(times, key=times.get), [30, 12, 6, 2]):
         points[rider] += prize
     standings = re.findall(r"^(\d)\w\w +(\w+) +(\d+)$", heat.split("Standings")[1], re.M)
     assert {rider: int(total) for _, rider, total in standings} == points
