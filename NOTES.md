@@ -21,3 +21,16 @@ SPEC.md is a short brief, so README.md has the rules that were chosen. These cho
    exposed stays as it is for the rest of the heat.
 6. A higher bid always starts later, and nobody pays more than they bid or more than they have.
 7. A faster finish always scores more than a slower one, and a crash scores nothing.
+
+## Other rules that a player would notice
+- `quit`, or the end of the input, abandons the contest with no champion and exits with 0. Nothing
+  is saved. Input that can't be read exits with 1, and a wrong option with 2.
+- A line that isn't a choice, or a bid that the player can't afford, is asked for again. It costs
+  nothing and doesn't change the dice.
+- Words may be in either case, and may be cut short, as `q` for `quit`.
+- Braking at speed 1 and gathering at speed 5 are allowed, and keep the speed as it is.
+- A computer rider bids at random within its own range, and never more than it has: Vesna 2 to 6,
+  Bruno 3 to 8 and Tephra 0 to 5. Bruno values a win well above its points, and Vesna a little.
+- A computer rider who can no longer take the lead races for the best place that's worth its risk.
+- If everyone crashes, nobody scores in that heat, and the bids stay paid.
+- The game's lines fit in 80 columns.
