@@ -56,7 +56,6 @@ pub fn moves_that_can_beat(course: Slope, run: Run, time: Int) -> List<Move> {
   require not run.is_over()
   claim every move: Move { result.has(move) == can_beat(course, run, move, time) }
 
-  prove every move: Move { all_moves.has(move) }
   var moves = List<Move>()
   for index, move in all_moves {
     invariant every other: Move {
