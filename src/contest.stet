@@ -2,9 +2,9 @@
 import io
 import random
 import ./commands
-import ./dice
+import ./dice { Roll }
 import ./rivals { Temper, View }
-import ./runs { Leg, Run }
+import ./runs { Leg, Move, Run }
 import ./scoring { rider_count }
 import ./screen
 import ./slope
@@ -80,9 +80,15 @@ fn Contest.player_bid(edit self, view: View) -> Points {
 }
 
 fn Contest.rival_run(edit self, edit view: View, rider: Rider, temper: Temper) -> Run {
+  // No die is thrown until the move has been chosen.
+  claim before dice.throw(_) { rivals.decide.calls.size == dice.throw.calls.size + 1 }
+  claim before Run.ride(_, _, _, roll) { is_fresh_throw(roll) }
+
   say(screen.start_line(view, rider))
   var run = Run.new(), legs = List<(Int, Leg)>()
   while not run.is_over() {
+    invariant rivals.decide.calls.size == dice.throw.calls.size == Run.ride.calls.size
+
     decision = rivals.decide(view, run, temper)
     legs.push((decision.aim, run.ride(edit view.course, decision.move, dice.throw(edit @rng))))
   }
@@ -93,10 +99,23 @@ fn Contest.rival_run(edit self, edit view: View, rider: Rider, temper: Temper) -
 }
 
 fn Contest.player_run(edit self, edit view: View) -> Run {
+  // The odds that are rolled are those on the latest menu, for the move that was typed.
+  claim before Run.ride(run, course, _, _) {
+    last screen.menu(shown, sled) returned menu
+      and shown.course == course
+      and sled == run
+      and last say(menu) returned _
+  }
+
+  claim before Run.ride(_, _, move, _) { last Contest.ask<Move> returned typed and typed == move }
+  claim before Run.ride(_, _, _, roll) { is_fresh_throw(roll) }
+
   say(screen.start_line(view, :you))
   if view.slot > 0 { Console.print(screen.map(view.course)) }
   var run = Run.new()
   while not run.is_over() {
+    invariant dice.throw.calls.size == Run.ride.calls.size
+
     say(screen.menu(view, run))
     move = @ask(view, "Your move? (1 to 6, or such as \"face brake\")", commands.parse_move)
     Console.print(screen.story(run.ride(edit view.course, move, dice.throw(edit @rng))))
@@ -104,6 +123,13 @@ fn Contest.player_run(edit self, edit view: View) -> Run {
 
   Console.print(screen.finish_line(view, :you, run))
   run
+}
+
+// Whether this is the latest throw, just as the dice fell, with one throw for each stretch.
+spec fn is_fresh_throw(roll: Roll) -> Bool {
+  dice.throw.calls.size == Run.ride.calls.size + 1
+    and last dice.throw returned thrown
+    and thrown == roll
 }
 
 // Asks until `parse` accepts a line, and answers any requests on the way.
@@ -125,4 +151,8 @@ fn Contest.ask<T: Owned>(edit self, view: View, question: Str, parse: fn(Str) ->
 }
 
 // Prints a new paragraph.
-fn say(text: Str) { Console.print("\n{text}") }
+fn say(text: Str) {
+  claim Console.print("\n{text}") called
+
+  Console.print("\n{text}")
+}

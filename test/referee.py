@@ -19,7 +19,12 @@ GROUND_DIE = ["ash", "ash", "cinders", "rubble", "boulders", "vent"]
 MOVES = list(itertools.product(GRIP, ["brake", "gather"]))
 FACES = range(1, 7)
 
+# `odds` has the crash odds that were printed for each move.
+Leg = collections.namedtuple("Leg", "move odds ground danger pair result")
+
 tally = collections.Counter()
+pairs_thrown = []
+rolls_on_new_ground = {"player": collections.Counter(), "rivals": collections.Counter()}
 
 
 def outcome(danger, total):
@@ -65,7 +70,7 @@ def rival_legs(text):
     row = r"\d+s +(\w+) (\w+) +(?:\? )?(\w+) +(\d+/\d+) +(-?\d+) +(\d)\+(\d) *(\w*)$"
     for line, pace, ground, odds, danger, a, b, result in re.findall(row, text, re.M):
         move = (line, pace)
-        yield move, {move: odds}, ground, int(danger), int(a) + int(b), result.lower() or "clean"
+        yield Leg(move, {move: odds}, ground, int(danger), (int(a), int(b)), result.lower() or "clean")
 
 
 def player_legs(text):
@@ -77,14 +82,14 @@ def player_legs(text):
         die = re.search(r"The ground die is (\d)", leg)
         ground = GROUND_DIE[int(die[1]) - 1] if die else re.search(" ".join(move) + r" +(\w+)", leg)[1]
         danger, a, b, result = re.search(r"danger (-?\d+) you roll (\d)\+(\d): (?:a )?(\w+)", leg).groups()
-        yield move, odds, ground, int(danger), int(a) + int(b), result.lower()
+        yield Leg(move, odds, ground, int(danger), (int(a), int(b)), result.lower())
 
 
 def check_run(slope, rider, text, best):
     """Returns the run's finishing time, or None for a crash."""
     speed, splits = 2, []
     legs = list(player_legs(text) if rider == "You" else rival_legs(text))
-    for at, (move, odds, ground, danger, total, result) in enumerate(legs):
+    for at, (move, odds, ground, danger, pair, result) in enumerate(legs):
         for offered, shown in odds.items():
             assert Fraction(shown) == slope.crash_odds(at, speed, *offered)
         if rider != "You" and best is not None:
@@ -95,11 +100,15 @@ def check_run(slope, rider, text, best):
         chance = float(Fraction(odds[move]))
         tally["expected crashes"] += chance
         tally["variance"] += chance * (1 - chance)
+        pairs_thrown.append(pair)
+        if (at, move[0]) not in slope.ground:
+            rolls_on_new_ground["player" if rider == "You" else "rivals"][ground, pair] += 1
+
         speed, seconds, difficulty = slope.attempt(at, speed, *move)
         assert slope.ground.setdefault((at, move[0]), ground) == ground
         slope.ruts[at, move[0]] += 1
         assert danger == difficulty + ROUGHNESS[ground]
-        assert result == outcome(danger, total)
+        assert result == outcome(danger, sum(pair))
         if result == "crash":
             assert at == len(legs) - 1 and f"{rider}: crashed at" in text
             tally["crashes"] += 1
@@ -166,3 +175,19 @@ assert tally["choices where only some moves could win"] > 1000
 
 # The dice are fair: sleds crash as often as the printed odds say, within four standard deviations.
 assert abs(tally["crashes"] - tally["expected crashes"]) < 4 * tally["variance"] ** 0.5
+
+# That total can be right with dice that depend on each other. So on new ground, each ground has to
+# meet each pair as often as three fair dice would have it, by a chi-squared test. It has 179 degrees
+# of freedom, and so a mean of 179 and a standard deviation of 19.
+for riders, rolls in rolls_on_new_ground.items():
+    assert rolls.total() > 2000
+    chi_squared = 0
+    for ground, pair in itertools.product(ROUGHNESS, itertools.product(FACES, FACES)):
+        expected = rolls.total() * GROUND_DIE.count(ground) / 216
+        chi_squared += (rolls[ground, pair] - expected) ** 2 / expected
+    assert chi_squared < 179 + 4 * 19, f"The dice of the {riders} are loaded: {chi_squared}"
+
+# A throw says nothing of the next one, or of the one that the next rider gets on that stretch.
+for gap in range(1, 7):
+    repeats = [a == b for a, b in zip(pairs_thrown, pairs_thrown[gap:])]
+    assert abs(sum(repeats) - len(repeats) / 36) < 4 * (len(repeats) * 35 / 36**2) ** 0.5
