@@ -5,9 +5,9 @@ import ./commands
 import ./dice { Roll }
 import ./rivals { Temper, View }
 import ./runs { Leg, Move, Run }
-import ./scoring { rider_count }
+import ./scoring { Slot, Times, rider_count }
 import ./screen
-import ./slope
+import ./slope { Slope }
 import ./standings { Bids, Points, Rider, Standings }
 
 type Contest { rng: random.Rng, input: io.Reader, standings: Standings }
@@ -32,24 +32,49 @@ pub fn play(heats: Int, take rng: random.Rng, take input: io.Reader) {
 }
 
 fn Contest.play_heat(edit self) {
+  // Each rider gets the slope as the last one left it, and the times that were really posted.
+  claim before Contest.take_turn(_, view, _) {
+    is_as_left(view.course) and are_as_posted(view.times)
+  }
+
+  // They go in the order that the auction gave, and each is told their true slot.
+  claim before Contest.take_turn(_, view, rider) {
+    view.slot == Contest.take_turn.calls.size
+      and last Contest.auction returned order
+      and order.get(view.slot) == rider
+  }
+
+  claim if succeeds { Contest.take_turn.calls.size == rider_count }
+
   var view = View { course: slope.draw(edit @rng), times: [none; rider_count], slot: 0 }
   Console.print("Fresh ash covers the slope.\n{screen.map(view.course)}")
   order = @auction(view)
   var finished = List<Run>()
   for slot, rider in order {
-    view.slot = slot
-    run = if rivals.temper_of(rider) is some(temper) {
-      @rival_run(edit view, rider, temper)
-    } else {
-      @player_run(edit view)
-    }
+    invariant Contest.take_turn.calls.size == slot
+    invariant is_as_left(view.course) and are_as_posted(view.times)
+    invariant every Contest.take_turn(_, left, _) returned _ { left.slot < slot }
 
+    view.slot = slot
+    run = @take_turn(edit view, rider)
     view.times[slot] = run.finishing_time()
     finished.push(run)
   }
 
   for slot, rider in order { @standings.award(rider, scoring.points(view.times, slot)) }
   say(screen.results(view, order, finished))
+}
+
+// Whether this is the slope that the latest rider left, or the fresh one if nobody has started.
+spec fn is_as_left(course: Slope) -> Bool {
+  (Contest.take_turn never called and last slope.draw returned fresh and fresh == course)
+    or (last Contest.take_turn(_, left, _) returned _ and left.course == course)
+}
+
+// Whether each slot has the time of the run that was made in it, and those still to come have none.
+spec fn are_as_posted(times: Times) -> Bool {
+  every Contest.take_turn(_, left, _) returned run { times[left.slot] == run.finishing_time() }
+    and every slot: Slot { slot < Contest.take_turn.calls.size or times[slot] is none }
 }
 
 // Returns the starting order. The bids are sealed, so none is shown until all are in.
@@ -79,15 +104,47 @@ fn Contest.player_bid(edit self, view: View) -> Points {
   }
 }
 
+fn Contest.take_turn(edit self, edit view: View, rider: Rider) -> Run {
+  // The view goes to this rider, and their run comes back, with nothing changed on the way.
+  claim before Contest.player_run(_, given) { given == old view and rider == :you }
+  claim before Contest.rival_run(_, given, who, temper) {
+    given == old view and who == rider and rivals.temper_of(rider) == temper
+  }
+
+  claim if succeeds {
+    (last Contest.player_run(_, left) returned run and left == view and run == result)
+      or (last Contest.rival_run(_, left, _, _) returned run and left == view and run == result)
+  }
+
+  if rivals.temper_of(rider) is some(temper) {
+    @rival_run(edit view, rider, temper)
+  } else {
+    @player_run(edit view)
+  }
+}
+
 fn Contest.rival_run(edit self, edit view: View, rider: Rider, temper: Temper) -> Run {
   // No die is thrown until the move has been chosen.
   claim before dice.throw(_) { rivals.decide.calls.size == dice.throw.calls.size + 1 }
   claim before Run.ride(_, _, _, roll) { is_fresh_throw(roll) }
 
+  // Each move is the one that `decide` chose, given this rider's own temper and the heat as it
+  // stands.
+  claim before rivals.decide(seen, run, mood) { mood == temper and is_current(seen, run, old view) }
+  claim before Run.ride(run, course, move, _) {
+    last rivals.decide(seen, sled, _) returned decision
+      and seen.course == course
+      and sled == run
+      and decision.move == move
+  }
+
+  claim result.is_over() and is_current(view, result, old view)
+
   say(screen.start_line(view, rider))
   var run = Run.new(), legs = List<(Int, Leg)>()
   while not run.is_over() {
     invariant rivals.decide.calls.size == dice.throw.calls.size == Run.ride.calls.size
+    invariant is_current(view, run, old view)
 
     decision = rivals.decide(view, run, temper)
     legs.push((decision.aim, run.ride(edit view.course, decision.move, dice.throw(edit @rng))))
@@ -110,11 +167,16 @@ fn Contest.player_run(edit self, edit view: View) -> Run {
   claim before Run.ride(_, _, move, _) { last Contest.ask<Move> returned typed and typed == move }
   claim before Run.ride(_, _, _, roll) { is_fresh_throw(roll) }
 
+  // The player is shown the heat as it stands, just as a computer rider is.
+  claim before screen.menu(shown, run) { is_current(shown, run, old view) }
+  claim if succeeds { result.is_over() and is_current(view, result, old view) }
+
   say(screen.start_line(view, :you))
   if view.slot > 0 { Console.print(screen.map(view.course)) }
   var run = Run.new()
   while not run.is_over() {
     invariant dice.throw.calls.size == Run.ride.calls.size
+    invariant is_current(view, run, old view)
 
     say(screen.menu(view, run))
     move = @ask(view, "Your move? (1 to 6, or such as \"face brake\")", commands.parse_move)
@@ -123,6 +185,15 @@ fn Contest.player_run(edit self, edit view: View) -> Run {
 
   Console.print(screen.finish_line(view, :you, run))
   run
+}
+
+// Whether the view and the run are as the latest ride left them, for a rider who began with a new
+// run and the view `start`. A run doesn't change the slot or the posted times.
+spec fn is_current(view: View, run: Run, start: View) -> Bool {
+  is_at_top = Run.ride never called and run == Run.new() and view.course == start.course
+  is_under_way =
+    last Run.ride(sled, course, _, _) returned _ and sled == run and course == view.course
+  (is_at_top or is_under_way) and view.slot == start.slot and view.times == start.times
 }
 
 // Whether this is the latest throw, just as the dice fell, with one throw for each stretch.

@@ -5,6 +5,12 @@ import cli
 import io
 import random
 import ./contest
+import ./runs { Run }
+import ./slope { Slope }
+
+// A hazard or a rut only comes from a ride, and a ride only from somebody's run.
+claim never uses Slope.cut except [Run.ride]
+claim never uses Run.ride except [contest.Contest.player_run, contest.Contest.rival_run]
 
 type Heats = Int where it >= 1, "has to be at least 1"
 

@@ -51,6 +51,10 @@ pub fn Slope.new(sites: [Site; stretch_count]) -> Slope {
 
 // A fresh slope through six different sites.
 pub fn draw(edit rng: random.Rng) -> Slope {
+  claim every at: StretchIndex, line: Line {
+    result.track(at, line) == Track { ground: none, ruts: 0 }
+  }
+
   picked = rng.sample(Site.all, stretch_count)
   Slope.new([picked[0], picked[1], picked[2], picked[3], picked[4], picked[5]])
 }
