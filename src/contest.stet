@@ -79,6 +79,19 @@ spec fn are_as_posted(times: Times) -> Bool {
 
 // Returns the starting order. The bids are sealed, so none is shown until all are in.
 fn Contest.auction(edit self, view: View) -> List<Rider> {
+  // The player bids what they typed, and each computer rider bids within their range in NOTES.md.
+  claim before Standings.hold_auction(table, bids, _) {
+    last Contest.player_bid returned typed
+      and bids[Int(Rider.you)] == typed
+      and bids_between(table, bids, :vesna, 2, 6)
+      and bids_between(table, bids, :bruno, 3, 8)
+      and bids_between(table, bids, :tephra, 0, 5)
+  }
+
+  claim if succeeds {
+    last Standings.hold_auction returned order and order == result
+  }
+
   var bids: Bids = [0; rider_count]
   for rider in Rider.all {
     bids[Int(rider)] = if rivals.temper_of(rider) is some(temper) {
@@ -93,8 +106,19 @@ fn Contest.auction(edit self, view: View) -> List<Rider> {
   order
 }
 
+// A rider who can't afford `low` bids all that they have.
+spec fn bids_between(table: Standings, bids: Bids, rider: Rider, low: Int, high: Int) -> Bool {
+  min(low, table.points(rider)) <= bids[Int(rider)] <= min(high, table.points(rider))
+}
+
 fn Contest.player_bid(edit self, view: View) -> Points {
   claim if succeeds { @standings.can_afford(:you, result) }
+
+  // The bid is the one that was typed, and only one that's out of reach is asked for again.
+  claim if succeeds { last Contest.ask<Int> returned typed and typed == result }
+  claim before Contest.ask<Int>(_, _, _, _) {
+    every Contest.ask<Int> returned typed { typed < 0 or typed > (old @standings).points(:you) }
+  }
 
   say("Everyone pays their bid in points, and the highest bid starts last.")
   loop {

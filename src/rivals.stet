@@ -24,6 +24,7 @@ pub table temper_of(rider: Rider) -> Temper? {
 
 pub fn bid(temper: Temper, points: Points, edit rng: random.Rng) -> Points {
   claim result <= points
+  claim min(temper.lowest_bid, points) <= result <= temper.highest_bid
 
   min(rng.between(temper.lowest_bid, temper.highest_bid), points)
 }

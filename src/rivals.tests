@@ -70,6 +70,13 @@ test "a rider with any chance to win keeps one" (seed: Int, best: Best, temper: 
   }
 }
 
+test "Bruno values a win well above its points, Vesna a little, and Tephra no more" {
+  wins = [Rider.bruno, :vesna, :tephra]
+    .filter_map(rider => temper_of(rider))
+    .map(temper => expected_prize(temper, 1, 0, 0.0))
+  expect wins == [60.0, 35.0, 30.0]
+}
+
 test "a rider with few points bids what they have" (seed: Int) {
   var rng = random.new(seed)
   expect bid(:reckless, 1, edit rng) == 1

@@ -38,6 +38,11 @@ pub fn Standings.hold_auction(edit self, bids: Bids, edit rng: random.Rng) -> Li
     if bids[Int(result[a])] > bids[Int(result[b])] { a > b }
   }
 
+  claim every a in 0..result.size, b in 0..result.size {
+    is_level = bids[Int(result[a])] == bids[Int(result[b])]
+    if is_level and (old self).points(result[a]) < (old self).points(result[b]) { a > b }
+  }
+
   var order = copy Rider.all[..]
   rng.shuffle(edit order)
   order.sort_by(rider => (bids[Int(rider)], -@points(rider)))

@@ -18,11 +18,13 @@ ROUGHNESS = {"ash": 0, "cinders": 1, "rubble": 2, "boulders": 3, "vent": 4}
 GROUND_DIE = ["ash", "ash", "cinders", "rubble", "boulders", "vent"]
 MOVES = list(itertools.product(GRIP, ["brake", "gather"]))
 FACES = range(1, 7)
+BIDS = {"Vesna": range(2, 7), "Bruno": range(3, 9), "Tephra": range(0, 6)}
 
 # `odds` has the crash odds that were printed for each move.
 Leg = collections.namedtuple("Leg", "move odds ground danger pair result")
 
 tally = collections.Counter()
+free_bids = collections.defaultdict(set)
 pairs_thrown = []
 rolls_on_new_ground = {"player": collections.Counter(), "rivals": collections.Counter()}
 
@@ -126,6 +128,11 @@ def check_heat(heat, points):
     priority = [(int(bid), -points[rider]) for rider, bid, _ in bids]
     assert priority == sorted(priority)
     for rider, bid, left in bids:
+        assert int(bid) <= points[rider]
+        if rider in BIDS:
+            assert int(bid) in [min(wanted, points[rider]) for wanted in BIDS[rider]]
+            if points[rider] > max(BIDS[rider]):
+                free_bids[rider].add(int(bid))
         points[rider] -= int(bid)
         assert points[rider] == int(left)
 
@@ -172,6 +179,9 @@ for seed in range(300):
 
 print(dict(tally))
 assert tally["choices where only some moves could win"] > 1000
+
+# A computer rider with points to spare uses the whole of their range.
+assert free_bids == {rider: set(bids) for rider, bids in BIDS.items()}
 
 # The dice are fair: sleds crash as often as the printed odds say, within four standard deviations.
 assert abs(tally["crashes"] - tally["expected crashes"]) < 4 * tally["variance"] ** 0.5
