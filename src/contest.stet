@@ -46,6 +46,17 @@ fn Contest.play_heat(edit self) {
 
   claim if succeeds { Contest.take_turn.calls.size == rider_count }
 
+  // In a heat a rider pays their bid once, and is given the prize for their own time once.
+  claim if succeeds {
+    last Standings.hold_auction(_, bids, _) returned order
+      and last screen.results(view, _, _) returned _
+      and are_as_posted(view.times)
+      and every slot, rider in order {
+        @standings.points(rider)
+          == (old @standings).points(rider) - bids[Int(rider)] + scoring.points(view.times, slot)
+      }
+  }
+
   var view = View { course: slope.draw(edit @rng), times: [none; rider_count], slot: 0 }
   Console.print("Fresh ash covers the slope.\n{screen.map(view.course)}")
   order = @auction(view)
@@ -61,7 +72,7 @@ fn Contest.play_heat(edit self) {
     finished.push(run)
   }
 
-  for slot, rider in order { @standings.award(rider, scoring.points(view.times, slot)) }
+  @standings.award_heat(order, view.times)
   say(screen.results(view, order, finished))
 }
 

@@ -48,6 +48,15 @@ pub fn points(times: Times, slot: Slot) -> Prize {
   // A crash scores nothing, and a finish scores something.
   claim (result == 0) == (times[slot] is none)
 
+  // The prize goes by how many riders were faster, or posted the same time first.
+  claim if times[slot] is some(time) {
+    ahead = range_list(0, rider_count).count(other => {
+      times[other] is some(theirs) and (theirs, other) < (time, slot)
+    })
+
+    result == [30, 12, 6, 2][ahead]
+  }
+
   prize_for(place(times, slot) else return 0)
 }
 

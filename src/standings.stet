@@ -1,6 +1,6 @@
 // The riders' points, and the auction in which they spend them on the starting order.
 import random
-import ./scoring { Prize, rider_count }
+import ./scoring { Prize, Times, rider_count }
 
 pub table Rider | title: Str {
   you           | "You"
@@ -56,6 +56,23 @@ pub fn Standings.award(edit self, rider: Rider, prize: Prize) {
   }
 
   @totals[Int(rider)] += prize
+}
+
+// `times` is in starting order.
+pub fn Standings.award_heat(edit self, order: [Rider], times: Times) {
+  proved require is_permutation(order, Rider.all)
+  claim every slot, rider in order {
+    @points(rider) == (old self).points(rider) + scoring.points(times, slot)
+  }
+
+  for slot, rider in order {
+    invariant every other_slot, other in order {
+      prize = if other_slot < slot { scoring.points(times, other_slot) } else { 0 }
+      @points(other) == (old self).points(other) + prize
+    }
+
+    @award(rider, scoring.points(times, slot))
+  }
 }
 
 // Riders who are level on points share a rank.

@@ -24,6 +24,12 @@ test "a bid is from nothing up to all of a rider's points" {
     == [false, true, true, false]
 }
 
+test "a heat's prizes go by the starting order" {
+  var table = Standings.new()
+  table.award_heat([Rider.bruno, :you, :tephra, :vesna], [50, none, 48, 50])
+  expect table.totals == [15, 15 + 6, 15 + 12, 15 + 30]
+}
+
 test "prizes accumulate, and level riders share a rank" {
   var table = Standings.new()
   table.award(:you, 10)
