@@ -44,6 +44,13 @@ pub fn Risk.ground_under(self, die: Die) -> Ground { @ground else ground_for(die
 pub fn Risk.danger(self, ground: Ground) -> Int { @difficulty + ground.roughness }
 
 pub fn Risk.outcome(self, roll: Roll) -> Outcome {
+  // This is the rule in README.md. The ground die counts only where the ground is unknown.
+  spec margin =
+    roll.first + roll.second - @difficulty - (@ground else ground_for(roll.ground)).roughness
+  spec is_double_six = roll.first == 6 and roll.second == 6
+  claim (result == :crash) == (margin < 0)
+  claim (result == :clean) == (margin > 1 or is_double_six)
+
   total = roll.first + roll.second
   danger = @danger(@ground_under(roll.ground))
   if total < danger { :crash } else if total < clean_total(danger) { :wobble } else { :clean }

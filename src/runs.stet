@@ -29,6 +29,18 @@ pub const all_moves = [
 pub data Attempt { speed: Speed, seconds: CleanSeconds, risk: Risk }
 
 pub fn attempt(course: Slope, at: StretchIndex, entry_speed: Speed, move: Move) -> Attempt {
+  // These are the formulas in README.md. The claims about odds, times and winning all rest on them.
+  spec ahead = course.track(at, move.line)
+  spec meters = course.site(at).length(move.line)
+  spec unrutted_seconds = result.seconds + ahead.ruts
+  claim result.speed == (entry_speed + if move.pace == :gather { 1 } else { -1 }).clamp(1, 5)
+  claim (unrutted_seconds - 1) * (6 + 2 * result.speed)
+    < meters
+    <= unrutted_seconds * (6 + 2 * result.speed)
+  claim result.risk.ground == ahead.ground
+  claim result.risk.difficulty
+    == result.speed + ahead.ruts - move.line.grip + if course.site(at).is_bend { 1 } else { 0 }
+
   site = course.site(at)
   track = course.track(at, move.line)
   speed = speed_after(entry_speed, move.pace)
@@ -60,7 +72,7 @@ pub type Run {
   claim if @has_crashed { @splits.size < stretch_count }
 
 pub fn Run.new() -> Run {
-  claim result.splits.is_empty() and not result.has_crashed
+  claim result.splits.is_empty() and not result.has_crashed and result.speed == 2
 
   Run {}
 }
@@ -107,6 +119,10 @@ pub fn Run.ride(edit self, edit course: Slope, move: Move, roll: Roll) -> Leg {
     :wobble => old @splits + [offered.seconds + wobble_seconds]
     :crash => old @splits
   }
+
+  // The leg, which is what gets printed, tells of this ride.
+  claim result.at == at and result.move == move and result.roll == roll
+  claim course.track(at, move.line).ground == result.ground
 
   claim every index: StretchIndex { course.site(index) == (old course).site(index) }
 
