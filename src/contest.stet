@@ -204,7 +204,15 @@ fn Contest.player_run(edit self, edit view: View) -> Run {
 
   // The player is shown the heat as it stands, just as a computer rider is.
   claim before screen.menu(shown, run) { is_current(shown, run, old view) }
+  claim before Contest.ask<Move>(_, asked, _, _) { last screen.menu(asked, _) returned _ }
   claim if succeeds { result.is_over() and is_current(view, result, old view) }
+
+  // A later starter sees the hazards that they bid for, before they have to choose.
+  claim before screen.menu(_, _) {
+    old view.slot == 0 or any screen.map(course) returned map {
+      course == old view.course and Console.print(map) called
+    }
+  }
 
   say(screen.start_line(view, :you))
   if view.slot > 0 { Console.print(screen.map(view.course)) }

@@ -21,7 +21,7 @@ FACES = range(1, 7)
 BIDS = {"Vesna": range(2, 7), "Bruno": range(3, 9), "Tephra": range(0, 6)}
 
 # `odds` has the crash odds that were printed for each move.
-Leg = collections.namedtuple("Leg", "move odds ground danger pair result")
+Leg = collections.namedtuple("Leg", "text move odds ground danger pair result")
 
 tally = collections.Counter()
 free_bids = collections.defaultdict(set)
@@ -35,13 +35,28 @@ def outcome(danger, total):
     return "wobble" if total <= danger + 1 and total != 12 else "clean"
 
 
+def words(text):
+    """Returns the text's lines without their padding, between newlines, for `in` to find whole lines."""
+    return "\n" + "".join(" ".join(line.split()) + "\n" for line in text.splitlines())
+
+
 class Slope:
     def __init__(self, heat):
         rows = re.findall(r"^\d  (.+?) +(\d+)m \? +(\d+)m \? +(\d+)m \?$", heat, re.M)[:6]
+        self.site = [row[0] for row in rows]
         self.bend = ["(bend)" in row[0] for row in rows]
         self.length = [dict(zip(GRIP, map(int, row[1:]))) for row in rows]
         self.ground = {}
         self.ruts = collections.Counter()
+
+    def track(self, at, line):
+        return f"{self.ground.get((at, line), '?')} {'|' * self.ruts[at, line]}"
+
+    def map(self):
+        return words("Stretch Rim Face Chute\n" + "\n".join(
+            f"{at + 1} {site} " + " ".join(f"{self.length[at][l]}m {self.track(at, l)}" for l in GRIP)
+            for at, site in enumerate(self.site)
+        ))
 
     def attempt(self, at, speed, line, pace):
         """Returns the new speed, the clean time, and the danger apart from the ground."""
@@ -69,14 +84,14 @@ class Slope:
 
 
 def rival_legs(text):
-    row = r"\d+s +(\w+) (\w+) +(?:\? )?(\w+) +(\d+/\d+) +(-?\d+) +(\d)\+(\d) *(\w*)$"
-    for line, pace, ground, odds, danger, a, b, result in re.findall(row, text, re.M):
-        move = (line, pace)
-        yield Leg(move, {move: odds}, ground, int(danger), (int(a), int(b)), result.lower() or "clean")
+    pattern = r"^(.* \d+s +(\w+) (\w+) +(?:\? )?(\w+) +(\d+/\d+) +(-?\d+) +(\d)\+(\d) *(\w*))$"
+    for row, line, pace, ground, odds, danger, a, b, result in re.findall(pattern, text, re.M):
+        move, pair = (line, pace), (int(a), int(b))
+        yield Leg(row, move, {move: odds}, ground, int(danger), pair, result.lower() or "clean")
 
 
 def player_legs(text):
-    for leg in re.split(r"^Stretch \d:", text, flags=re.M)[1:]:
+    for leg in re.split(r"^(?=Stretch \d:)", text, flags=re.M)[1:]:
         menu = re.findall(r"^\d  (\w+) (\w+) .* (\d+/\d+) ", leg, re.M)
         odds = {(line, pace): shown for line, pace, shown in menu}
         assert len(odds) == 6
@@ -84,14 +99,23 @@ def player_legs(text):
         die = re.search(r"The ground die is (\d)", leg)
         ground = GROUND_DIE[int(die[1]) - 1] if die else re.search(" ".join(move) + r" +(\w+)", leg)[1]
         danger, a, b, result = re.search(r"danger (-?\d+) you roll (\d)\+(\d): (?:a )?(\w+)", leg).groups()
-        yield Leg(move, odds, ground, int(danger), (int(a), int(b)), result.lower())
+        yield Leg(leg, move, odds, ground, int(danger), (int(a), int(b)), result.lower())
+
+
+def check_map_requests(slope, text):
+    for answer in text.split("> map\n")[1:]:
+        assert words(answer).startswith(slope.map())
+        tally["maps asked for"] += 1
 
 
 def check_run(slope, rider, text, best):
     """Returns the run's finishing time, or None for a crash."""
     speed, splits = 2, []
     legs = list(player_legs(text) if rider == "You" else rival_legs(text))
-    for at, (move, odds, ground, danger, pair, result) in enumerate(legs):
+    for at, (told, move, odds, ground, danger, pair, result) in enumerate(legs):
+        if rider == "You":
+            check_map_requests(slope, told)
+            assert move == MOVES[int(re.search(r"^> (\d)\nYou take", told, re.M)[1]) - 1]
         for offered, shown in odds.items():
             assert Fraction(shown) == slope.crash_odds(at, speed, *offered)
         if rider != "You" and best is not None:
@@ -108,7 +132,7 @@ def check_run(slope, rider, text, best):
 
         speed, seconds, difficulty = slope.attempt(at, speed, *move)
         assert slope.ground.setdefault((at, move[0]), ground) == ground
-        slope.ruts[at, move[0]] += 1
+        slope.ruts[at, move[0]] = min(slope.ruts[at, move[0]] + 1, 3)
         assert danger == difficulty + ROUGHNESS[ground]
         assert result == outcome(danger, sum(pair))
         if result == "crash":
@@ -137,10 +161,18 @@ def check_heat(heat, points):
         assert points[rider] == int(left)
 
     slope, times = Slope(heat), {}
-    for (rider, _, _), text in zip(bids, heat.split("\n--- ")[1:], strict=True):
+    auction, *runs = heat.split("\n--- ")
+    assert slope.map() in words(auction.split("Your bid?")[0])
+    check_map_requests(slope, auction)
+    assert ("You", re.search(r"^> (\d)\n\nStarts", auction, re.M)[1]) in [row[:2] for row in bids]
+
+    for slot, ((rider, _, _), text) in enumerate(zip(bids, runs, strict=True)):
         best = min(times.values(), default=None)
         assert text.startswith(rider)
         assert (f" {best}s to beat" if best else "no time to beat") in text.splitlines()[0]
+        if rider == "You" and slot > 0:
+            assert slope.map() in words(text.split("Stretch 1:")[0])
+            tally["later starts by the player"] += 1
         if time := check_run(slope, rider, text, best):
             times[rider] = time
 
@@ -154,12 +186,16 @@ def check_heat(heat, points):
 
 def check_contest(seed):
     # A digit from 1 to 6 is both a move and a bid. Whatever doesn't fit the prompt is asked again.
-    typed = "\n".join(random.Random(seed).choices("01112334556", k=2000))
+    typed = random.Random(seed).choices([*"01112334556", "map"], k=2000)
     output = subprocess.run(
         [os.environ["PROGRAM"], "--seed", str(seed)],
-        input=typed, text=True, capture_output=True, check=True,
+        input="\n".join(typed), text=True, capture_output=True, check=True,
     ).stdout
     assert output.endswith("\n") and max(map(len, output.splitlines())) <= 80
+
+    # Each prompt takes one line, so put it in after the prompt, as a terminal would.
+    lines = iter(typed)
+    output = re.sub(r"^Your \w+\? .*", lambda prompt: f"{prompt[0]}\n> {next(lines)}", output, flags=re.M)
 
     points = dict.fromkeys(["You", "Vesna", "Bruno", "Tephra"], 15)
     heats = output.split("=== Heat")[1:]
@@ -179,6 +215,7 @@ for seed in range(300):
 
 print(dict(tally))
 assert tally["choices where only some moves could win"] > 1000
+assert tally["later starts by the player"] > 300 and tally["maps asked for"] > 300
 
 # A computer rider with points to spare uses the whole of their range.
 assert free_bids == {rider: set(bids) for rider, bids in BIDS.items()}
