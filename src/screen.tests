@@ -71,6 +71,35 @@ test "a run is told roll by roll" {
   expect result(course, run) == "crashed at Long Scoria"
 }
 
+// Ties are too rare in whole contests for the referee to be sure of meeting one.
+test "a finish is set against the time to beat, and a tie doesn't take the lead" {
+  var course = sample_slope(), run = Run.new()
+  while not run.is_over() {
+    _ = run.ride(edit course, Move { line: :chute, pace: :gather }, sure_roll)
+  }
+
+  (best, verdict) =
+    each((44, "into the lead by 1s!"), (43, "but a tie isn't enough."), (42, "1s off the lead."))
+  expect finish_line(View { course, times: [50, best, none, none], slot: 2 }, :bruno, run)
+    == "Bruno: 10 + 5 + 10 + 5 + 4 + 9 = 43s, {verdict}"
+}
+
+test "the widest menu and map fit in 80 columns" {
+  var course = Slope.new([each(slope.Site.all); stretch_count])
+  for at in 0..stretch_count {
+    for _ in 0..slope.max_ruts { course.cut(at, :chute, :boulders) }
+  }
+
+  // Crawling makes for the longest times, and gathering speed for the longest odds.
+  move = Move { line: :rim, pace: each(runs.Pace.all) }
+  var view = View { course, times: [100, none, none, none], slot: 3 }, run = Run.new()
+  while not run.is_over() {
+    expect menu(view, run).lines().all(line => line.size <= 80)
+    _ = run.ride(edit view.course, move, sure_roll)
+    expect map(view.course).lines().all(line => line.size <= 80)
+  }
+}
+
 test "riders who are level at the end share the title" {
   var table = Standings.new()
   table.award(:bruno, 25)

@@ -18,6 +18,8 @@ ROUGHNESS = {"ash": 0, "cinders": 1, "rubble": 2, "boulders": 3, "vent": 4}
 GROUND_DIE = ["ash", "ash", "cinders", "rubble", "boulders", "vent"]
 MOVES = list(itertools.product(GRIP, ["brake", "gather"]))
 FACES = range(1, 7)
+PLACES = ["1st", "2nd", "3rd", "4th"]
+PRIZES = [30, 12, 6, 2]
 BIDS = {"Vesna": range(2, 7), "Bruno": range(3, 9), "Tephra": range(0, 6)}
 
 # `odds` has the crash odds that were printed for each move.
@@ -35,6 +37,14 @@ def outcome(danger, total):
     return "wobble" if total <= danger + 1 and total != 12 else "clean"
 
 
+@functools.cache
+def count_outcomes(difficulty, known_ground):
+    return collections.Counter(
+        outcome(difficulty + ROUGHNESS[known_ground or ground], a + b)
+        for ground in GROUND_DIE for a in FACES for b in FACES
+    )
+
+
 def words(text):
     """Returns the text's lines without their padding, between newlines, for `in` to find whole lines."""
     return "\n" + "".join(" ".join(line.split()) + "\n" for line in text.splitlines())
@@ -43,7 +53,7 @@ def words(text):
 class Slope:
     def __init__(self, heat):
         rows = re.findall(r"^\d  (.+?) +(\d+)m \? +(\d+)m \? +(\d+)m \?$", heat, re.M)[:6]
-        self.site = [row[0] for row in rows]
+        self.site = [row[0].removesuffix(" (bend)") for row in rows]
         self.bend = ["(bend)" in row[0] for row in rows]
         self.length = [dict(zip(GRIP, map(int, row[1:]))) for row in rows]
         self.ground = {}
@@ -54,7 +64,8 @@ class Slope:
 
     def map(self):
         return words("Stretch Rim Face Chute\n" + "\n".join(
-            f"{at + 1} {site} " + " ".join(f"{self.length[at][l]}m {self.track(at, l)}" for l in GRIP)
+            f"{at + 1} {site} {'(bend)' * self.bend[at]} "
+            + " ".join(f"{self.length[at][l]}m {self.track(at, l)}" for l in GRIP)
             for at, site in enumerate(self.site)
         ))
 
@@ -65,13 +76,9 @@ class Slope:
         seconds = -(-self.length[at][line] // (6 + 2 * speed)) - ruts
         return speed, seconds, speed + ruts + self.bend[at] - GRIP[line]
 
-    def crash_odds(self, at, speed, line, pace):
-        difficulty = self.attempt(at, speed, line, pace)[2]
-        crashes = sum(
-            outcome(difficulty + ROUGHNESS[self.ground.get((at, line), ground)], a + b) == "crash"
-            for ground in GROUND_DIE for a in FACES for b in FACES
-        )
-        return Fraction(crashes, 216)
+    def odds(self, at, speed, line, pace):
+        """Returns how many of the 216 rolls end each way."""
+        return count_outcomes(self.attempt(at, speed, line, pace)[2], self.ground.get((at, line)))
 
     def earliest(self, at, speed):
         """Returns the least time to the finish after each move, by trying all that could follow."""
@@ -108,16 +115,48 @@ def check_map_requests(slope, text):
         tally["maps asked for"] += 1
 
 
+def menu(slope, at, speed, clock, best):
+    target = f"{best}s to beat" if best else "no time to beat yet"
+    rows = [
+        f"Stretch {at + 1}: {slope.site[at]}{', a bend' * slope.bend[at]}."
+        f" Speed {speed}, clock {clock}s, {target}.",
+        "Move Ground Speed Time Crash Wobble At best",
+    ]
+    for number, ((line, pace), rest) in enumerate(slope.earliest(at, speed).items(), 1):
+        new_speed, seconds, _ = slope.attempt(at, speed, line, pace)
+        odds = slope.odds(at, speed, line, pace)
+        crash = f"{odds['crash'] // 6}/36" if (at, line) in slope.ground else f"{odds['crash']}/216"
+        rows.append(
+            f"{number} {line} {pace} {slope.track(at, line)} {new_speed} {seconds}s {crash}"
+            f" {odds['crash'] / 216:.1%} {odds['wobble'] / 216:.1%}"
+            f" {clock + rest}s {'too slow' if best and clock + rest >= best else ''}"
+        )
+    return words("\n".join(rows))
+
+
+def verdict(time, best):
+    if best is None:
+        return "the first time on the board."
+    if time == best:
+        return "but a tie isn't enough."
+    return f"into the lead by {best - time}s!" if time < best else f"{time - best}s off the lead."
+
+
 def check_run(slope, rider, text, best):
-    """Returns the run's finishing time, or None for a crash."""
+    """Returns the run's finishing time, or None for a crash, and how the results should put it."""
     speed, splits = 2, []
     legs = list(player_legs(text) if rider == "You" else rival_legs(text))
     for at, (told, move, odds, ground, danger, pair, result) in enumerate(legs):
+        is_new_ground = (at, move[0]) not in slope.ground
         if rider == "You":
+            assert words(told).startswith(menu(slope, at, speed, sum(splits), best))
+            assert ("The ground die is" in told) == is_new_ground
             check_map_requests(slope, told)
             assert move == MOVES[int(re.search(r"^> (\d)\nYou take", told, re.M)[1]) - 1]
+        else:
+            assert told.startswith(slope.site[at]) and ("?" in told) == is_new_ground
         for offered, shown in odds.items():
-            assert Fraction(shown) == slope.crash_odds(at, speed, *offered)
+            assert Fraction(shown) == Fraction(slope.odds(at, speed, *offered)["crash"], 216)
         if rider != "You" and best is not None:
             winning = [m for m, time in slope.earliest(at, speed).items() if sum(splits) + time < best]
             assert move in winning or not winning
@@ -127,7 +166,7 @@ def check_run(slope, rider, text, best):
         tally["expected crashes"] += chance
         tally["variance"] += chance * (1 - chance)
         pairs_thrown.append(pair)
-        if (at, move[0]) not in slope.ground:
+        if is_new_ground:
             rolls_on_new_ground["player" if rider == "You" else "rivals"][ground, pair] += 1
 
         speed, seconds, difficulty = slope.attempt(at, speed, *move)
@@ -136,14 +175,17 @@ def check_run(slope, rider, text, best):
         assert danger == difficulty + ROUGHNESS[ground]
         assert result == outcome(danger, sum(pair))
         if result == "crash":
-            assert at == len(legs) - 1 and f"{rider}: crashed at" in text
+            summary = f"crashed at {slope.site[at]}"
+            assert at == len(legs) - 1 and f"\n{rider}: {summary}.\n" in text
             tally["crashes"] += 1
-            return None
+            return None, summary
         splits.append(seconds + (2 if result == "wobble" else 0))
+        assert rider != "You" or f" {splits[-1]}s.\n" in told.split("Against danger")[1]
 
     assert len(splits) == 6
-    assert f"{rider}: {' + '.join(map(str, splits))} = {sum(splits)}s" in text
-    return sum(splits)
+    summary = f"{' + '.join(map(str, splits))} = {sum(splits)}s"
+    assert f"\n{rider}: {summary}, {verdict(sum(splits), best)}\n" in text
+    return sum(splits), summary
 
 
 def check_heat(heat, points):
@@ -160,7 +202,7 @@ def check_heat(heat, points):
         points[rider] -= int(bid)
         assert points[rider] == int(left)
 
-    slope, times = Slope(heat), {}
+    slope, times, summaries = Slope(heat), {}, {}
     auction, *runs = heat.split("\n--- ")
     assert slope.map() in words(auction.split("Your bid?")[0])
     check_map_requests(slope, auction)
@@ -168,16 +210,22 @@ def check_heat(heat, points):
 
     for slot, ((rider, _, _), text) in enumerate(zip(bids, runs, strict=True)):
         best = min(times.values(), default=None)
-        assert text.startswith(rider)
+        assert text.startswith(f"{rider}: {PLACES[slot]} down")
         assert (f" {best}s to beat" if best else "no time to beat") in text.splitlines()[0]
         if rider == "You" and slot > 0:
             assert slope.map() in words(text.split("Stretch 1:")[0])
             tally["later starts by the player"] += 1
-        if time := check_run(slope, rider, text, best):
+        time, summaries[rider] = check_run(slope, rider, text, best)
+        if time:
             times[rider] = time
 
-    for rider, prize in zip(sorted(times, key=times.get), [30, 12, 6, 2]):
+    results = ["Rider Run Points"]
+    for rider, place, prize in zip(sorted(times, key=times.get), PLACES, PRIZES):
         points[rider] += prize
+        results.append(f"{place} {rider} {summaries[rider]} +{prize}")
+    results += [f"out {rider} {summary} +0" for rider, summary in summaries.items() if rider not in times]
+    assert words("\n".join(results)) in words(runs[-1])
+
     standings = re.findall(r"^(\d)\w\w +(\w+) +(\d+)$", heat.split("Standings")[1], re.M)
     assert {rider: int(total) for _, rider, total in standings} == points
     for rank, rider, _ in standings:
