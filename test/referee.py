@@ -7,6 +7,7 @@ checks every printed chance, roll, time and total, and every choice of a compute
 import collections
 import functools
 import itertools
+import math
 import os
 import random
 import re
@@ -21,6 +22,11 @@ FACES = range(1, 7)
 PLACES = ["1st", "2nd", "3rd", "4th"]
 PRIZES = [30, 12, 6, 2]
 BIDS = {"Vesna": range(2, 7), "Bruno": range(3, 9), "Tephra": range(0, 6)}
+GLORY = {"Vesna": 5, "Bruno": 30, "Tephra": 0}
+TIMES = range(6 * 27 + 1)  # No stretch takes more than 27 seconds.
+
+# Working out a rival's best play is slow, so it's only done in the first contests.
+CONTESTS, CONTESTS_WITH_BEST_PLAY = 300, 20
 
 # `odds` has the crash odds that were printed for each move.
 Leg = collections.namedtuple("Leg", "text move odds ground danger pair result")
@@ -89,6 +95,23 @@ class Slope:
 
         return {move: after(at, speed, move) for move in MOVES}
 
+    def ways(self):
+        """Returns how many rolls finish within each time, for each stretch, speed and first move."""
+        ways, below = {}, {speed: [1] * len(TIMES) for speed in range(1, 6)}
+        for at in reversed(range(6)):
+            for speed in below:
+                ways[at, speed] = {}
+                for move in MOVES:
+                    new_speed, seconds, _ = self.attempt(at, speed, *move)
+                    odds = self.odds(at, speed, *move)
+                    clean = [0] * seconds + below[new_speed]
+                    ways[at, speed][move] = [
+                        odds["clean"] * if_clean + odds["wobble"] * if_wobble
+                        for if_clean, if_wobble, _ in zip(clean, [0, 0] + clean, TIMES)
+                    ]
+            below = {speed: list(map(max, *ways[at, speed].values())) for speed in below}
+        return ways
+
 
 def rival_legs(text):
     pattern = r"^(.* \d+s +(\w+) (\w+) +(?:\? )?(\w+) +(\d+/\d+) +(-?\d+) +(\d)\+(\d) *(\w*))$"
@@ -142,9 +165,33 @@ def verdict(time, best):
     return f"into the lead by {best - time}s!" if time < best else f"{time - best}s off the lead."
 
 
-def check_run(slope, rider, text, best):
+def check_best_play(slope, rider, slot, posted, at, speed, clock, aim, move):
+    """Checks a rival's aim and move, from nothing but what had been printed before the choice."""
+    ways, followers = slope.ways(), 3 - slot
+
+    def chance(at, speed, seconds):
+        return max(after[seconds] for after in ways[at, speed].values()) / 216 ** (6 - at)
+
+    def value(time):
+        prizes = [PRIZES[0] + GLORY[rider], *PRIZES[1:]][sum(other <= time for other in posted):]
+        threat = chance(0, 2, time - 1)
+        return chance(at, speed, time - clock) * sum(
+            math.comb(followers, faster) * threat**faster * (1 - threat) ** (followers - faster) * prize
+            for faster, prize in enumerate(prizes[: followers + 1])
+        )
+
+    possible = [time for time in TIMES[clock:] if chance(at, speed, time - clock) > 0]
+    aims = [time for time in possible if all(time < other for other in posted)] or possible
+    assert aim in aims and math.isclose(value(aim), max(map(value, aims)))
+
+    merit = {m: (ways[at, speed][m][aim - clock], -slope.attempt(at, speed, *m)[1]) for m in MOVES}
+    assert merit[move] == max(merit.values())
+    tally["choices checked for best play"] += 1
+
+
+def check_run(slope, rider, slot, text, posted, checks_best_play):
     """Returns the run's finishing time, or None for a crash, and how the results should put it."""
-    speed, splits = 2, []
+    speed, splits, best = 2, [], min(posted, default=None)
     legs = list(player_legs(text) if rider == "You" else rival_legs(text))
     for at, (told, move, odds, ground, danger, pair, result) in enumerate(legs):
         is_new_ground = (at, move[0]) not in slope.ground
@@ -155,6 +202,9 @@ def check_run(slope, rider, text, best):
             assert move == MOVES[int(re.search(r"^> (\d)\nYou take", told, re.M)[1]) - 1]
         else:
             assert told.startswith(slope.site[at]) and ("?" in told) == is_new_ground
+            if checks_best_play:
+                aim = int(re.search(r"(\d+)s", told)[1])
+                check_best_play(slope, rider, slot, posted, at, speed, sum(splits), aim, move)
         for offered, shown in odds.items():
             assert Fraction(shown) == Fraction(slope.odds(at, speed, *offered)["crash"], 216)
         if rider != "You" and best is not None:
@@ -188,7 +238,7 @@ def check_run(slope, rider, text, best):
     return sum(splits), summary
 
 
-def check_heat(heat, points):
+def check_heat(heat, points, checks_best_play):
     bids = re.findall(r"^\d\w\w +(\w+) +(\d+) +(\d+)$", heat, re.M)
     assert sorted(rider for rider, _, _ in bids) == sorted(points)
     priority = [(int(bid), -points[rider]) for rider, bid, _ in bids]
@@ -215,7 +265,7 @@ def check_heat(heat, points):
         if rider == "You" and slot > 0:
             assert slope.map() in words(text.split("Stretch 1:")[0])
             tally["later starts by the player"] += 1
-        time, summaries[rider] = check_run(slope, rider, text, best)
+        time, summaries[rider] = check_run(slope, rider, slot, text, times.values(), checks_best_play)
         if time:
             times[rider] = time
 
@@ -249,12 +299,12 @@ def check_contest(seed):
     heats = output.split("=== Heat")[1:]
     assert len(heats) == 4
     for heat in heats:
-        check_heat(heat, points)
+        check_heat(heat, points, seed < CONTESTS_WITH_BEST_PLAY)
     for rider, total in points.items():
         assert (rider in output.splitlines()[-1]) == (total == max(points.values()))
 
 
-for seed in range(300):
+for seed in range(CONTESTS):
     try:
         check_contest(seed)
     except Exception:
@@ -263,6 +313,7 @@ for seed in range(300):
 
 print(dict(tally))
 assert tally["choices where only some moves could win"] > 1000
+assert tally["choices checked for best play"] > 1000
 assert tally["later starts by the player"] > 300 and tally["maps asked for"] > 300
 
 # A computer rider with points to spare uses the whole of their range.
