@@ -31,9 +31,14 @@ fn named_move(line_word: Str, pace_word: Str) -> Move? {
   }
 }
 
-// Reads "3" or "bid 3". Whether the rider can afford it is for the standings to say.
+// Reads "3", "bid 3" or "b 3". Whether the rider can afford it is for the standings to say.
 pub fn parse_bid(text: Str) -> Int? {
-  text.trim().lower_ascii().trim_prefix("bid ").trim().to_int()
+  lower = text.lower_ascii()
+  match lower.words().list() {
+    [number] => number.to_int()
+    [word, number] if abbreviates(word, "bid") => number.to_int()
+    else => none
+  }
 }
 
 fn abbreviates(word: Str, name: Str) -> Bool { not word.is_empty() and name.starts_with(word) }

@@ -27,6 +27,9 @@ test parse_move {
 test parse_bid {
   "3"                    => 3
   " Bid  12 "            => 12
+  "b 3"                  => 3
+  "bids 3"               => none
+  "1 2"                  => none
   ""                     => none
   "2.5"                  => none
   "99999999999999999999" => none

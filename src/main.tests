@@ -42,6 +42,14 @@ test "requests and mistakes don't use up a move or change the dice" with scenari
   })
 }
 
+test "a refused bid costs nothing and doesn't change the dice" with scenarios {
+  with_tool(() => {
+    plain = run_command("--seed 1", input: careful_heats(4)).stdout
+    refused = run_command("--seed 1", input: "16\n-1\nlots\nmap\n" + careful_heats(4)).stdout
+    expect plain.cut_text("Points left").1 is some(rest) and refused.ends_with(rest)
+  })
+}
+
 test "quit, or the end of the input, leaves the game" with scenarios {
   with_tool(() => {
     game = run_command("", input: each("quit\n1\n", "0\nq\n1\n", "", "0"))

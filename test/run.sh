@@ -14,6 +14,12 @@ code=0
 "$PROGRAM" --seed x < /dev/null 2> /dev/null || code=$?
 [ "$code" = 2 ]
 
+# Input that can't be read isn't taken for the end of the input.
+code=0
+"$PROGRAM" --seed 7 < . > unread 2> complaint || code=$?
+[ "$code" = 1 ]
+grep -q "can't read the input" complaint
+
 # A prompt is printed before the program waits, even into a pipe. The input stays open until then.
 mkfifo keys
 "$PROGRAM" --seed 7 < keys > live &
