@@ -38,6 +38,9 @@ pub data Decision { move: Move, aim: Int }
 pub fn decide(view: View, run: Run, temper: Temper) -> Decision uses nothing {
   require not run.is_over()
 
+  // A copy of the generator would tell the rider what the dice are about to do.
+  claim never uses random.Rng.next
+
   // A rider who sees a move that can win never chooses one that can't.
   claim if time_to_beat(view.times) is some(best) {
     every move: Move {
