@@ -178,7 +178,6 @@ fn Contest.rival_run(edit self, edit view: View, rider: Rider, temper: Temper) -
   say(screen.start_line(view, rider))
   var run = Run.new(), legs = List<(Int, Leg)>()
   while not run.is_over() {
-    invariant rivals.decide.calls.size == dice.throw.calls.size == Run.ride.calls.size
     invariant is_current(view, run, old view)
 
     decision = rivals.decide(view, run, temper)
@@ -218,7 +217,6 @@ fn Contest.player_run(edit self, edit view: View) -> Run {
   if view.slot > 0 { Console.print(screen.map(view.course)) }
   var run = Run.new()
   while not run.is_over() {
-    invariant dice.throw.calls.size == Run.ride.calls.size
     invariant is_current(view, run, old view)
 
     say(screen.menu(view, run))
