@@ -140,6 +140,9 @@ fn Contest.player_bid(edit self, view: View) -> Points {
 }
 
 fn Contest.take_turn(edit self, edit view: View, rider: Rider) -> Run {
+  // Nobody gets a second try.
+  claim Contest.player_run.calls.size + Contest.rival_run.calls.size <= 1
+
   // The view goes to this rider, and their run comes back, with nothing changed on the way.
   claim before Contest.player_run(_, given) { given == old view and rider == :you }
   claim before Contest.rival_run(_, given, who, temper) {
@@ -198,7 +201,12 @@ fn Contest.player_run(edit self, edit view: View) -> Run {
       and last say(menu) returned _
   }
 
-  claim before Run.ride(_, _, move, _) { last Contest.ask<Move> returned typed and typed == move }
+  claim before Run.ride(_, _, move, _) {
+    Contest.ask<Move>.calls.size == Run.ride.calls.size + 1
+      and last Contest.ask<Move> returned typed
+      and typed == move
+  }
+
   claim before Run.ride(_, _, _, roll) { is_fresh_throw(roll) }
 
   // The player is shown the heat as it stands, just as a computer rider is.
