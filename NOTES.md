@@ -33,6 +33,5 @@ SPEC.md is a short brief, so README.md has the rules that were chosen. These cho
   Bruno 3 to 8 and Tephra 0 to 5. Bruno values a win well above its points, and Vesna a little.
 - A computer rider who can no longer take the lead races for the best place that's worth its risk.
 - A player who doesn't start first is shown the map again before their first move.
-- A line holds three ruts at most. A fourth sled leaves it at three, and nobody rides after that one.
 - If everyone crashes, nobody scores in that heat, and the bids stay paid.
 - The game's lines fit in 80 columns.

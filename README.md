@@ -37,6 +37,7 @@ percentages are rounded. "At best" is your finishing time if all the rest goes f
 - **The ground.** The first sled on a line rolls a third die to expose it: 1 or 2 is ash (+0),
   3 cinders (+1), 4 rubble (+2), 5 boulders (+3) and 6 a vent (+4). It stays for the whole heat.
 - **Ruts.** Every sled cuts a rut, even as it crashes. Each saves a second and adds 1 to the danger.
+  A line holds three at most.
 - **Points.** Finishers score 30, 12, 6 and 2, and a tie goes to whoever posted the time first. The
   most points after the last heat wins, and riders who are level share the title.
 
@@ -46,23 +47,45 @@ every stretch. While it can still beat the best time, it only aims at times that
 printed with each aim, and a `?` there marks ground that it chose without having seen it.
 
 ## What's proved
-- The odds of a crash, a wobble and a clean stretch are exactly the shares of the 216 rolls that end
-  that way, and a ride is settled by the risk that was on offer. Every move can come off cleanly.
-- If any move could still beat the best time, a computer rider chooses one that could.
-- A finishing time is the sum of six stretches, each of which is the time on offer, plus 2 seconds
-  for a wobble. A rider who crashes has no time.
-- A fresh slope has no hazards in it. A ride exposes and ruts the line that was ridden and no other,
-  and never changes exposed ground. So there's no hidden hazard for a computer rider to know, and
-  its choice is a function of the slope, the posted times, its own run, its slot and its temper.
-- The auction starts every rider once, a higher bid starts later, and everyone pays exactly their
-  bid, which is never more than they have.
-- A faster finish scores more than a slower one, and a crash scores nothing.
+These hold for every slope, roll and choice. Each says where its proof stops.
+- **The odds.** The odds of a crash, a wobble and a clean stretch are exactly the shares of the 216
+  rolls that end that way, and every move can come off cleanly. Each stretch is settled by a throw
+  of its own, with the three dice as they fell. Your move is ridden with the very sled and slope
+  that the last printed menu was drawn from. The menu's text and the fairness of a throw are only
+  tested.
+- **The formulas** above for speed, time, danger and the outcome of a roll. The numbers for each
+  line's grip and each ground, and which ground a die gives, are only tested.
+- **The slope.** A heat starts on a slope with no hazards or ruts, and only a rider's run adds any.
+  A ride exposes and ruts the line that was ridden and no other, and never changes exposed ground.
+  Each rider gets the slope as the last one left it, and if you don't start first, its map is
+  printed before your first move. The map's text is only tested.
+- **What a computer rider knows.** There's no hidden hazard to know. It chooses before its dice are
+  thrown, and can't draw on the generator to do so. It's given the slope as it stands, the times
+  that were really posted, its own run, its true slot and its own temper, and rides the move that it
+  chose.
+- **Going for the win.** If any move could still beat the best time, a computer rider chooses one
+  that could. That it picks the best of them is only tested.
+- **Times.** A finishing time is the sum of six stretches, each of which is the time on offer, plus
+  2 seconds for a wobble. A rider who crashes has no time. Each rider gets one run, and its time is
+  the one that's posted and scored.
+- **The auction.** Riders go down in the auction's order. A higher bid starts later, and of equal
+  bids, the rider who trails. Your bid is the first one you give that you can afford, each computer
+  rider's is within its range in NOTES.md, and none is more than its rider has. The lots are only
+  tested.
+- **Points.** Finishers score 30, 12, 6 and 2 by their times, a tie goes to the earlier run, and a
+  crash scores nothing. Over a heat that's played out, a rider's points change by exactly their
+  prize less their bid. Carrying them from heat to heat, and naming the champion, are only tested.
+
+No proof says that the game never panics. Indexes, sums and number ranges that the compiler can't
+show to be safe are checked at run time, and so is that a run isn't over when it's ridden.
 
 ## What's only tested
-- That the dice are fair, and that the screen prints the numbers above. A referee that shares no
-  code with the game, test/referee.py, checks the odds, rolls, times, bids, standings and computer
-  riders' choices in 300 whole contests.
-- The formulas for time and danger, the ties between bids, and the loop that runs the heats and
-  hands out the points.
-- That computer riders' chances are right, and that they take no more risk than they need.
-- Reading what you type.
+test/referee.py shares no code with the game. It plays 300 whole contests of the built program, and
+keeps its own slope and scores.
+- **What's printed.** The referee checks the maps, menus, rolls, times, bids, results and standings,
+  and that lines fit in 80 columns. The printed crash odds are also tried for every possible risk.
+- **The dice.** A throw gives each of the 216 rolls equally often. In whole contests, the three dice
+  don't depend on each other, and one throw doesn't repeat in the next. These tests are statistical.
+- **Computer riders' judgment.** In 20 of the contests, the referee works out the best aim and move
+  from what had been printed so far, and every choice has to match. Their bids cover their ranges.
+- **Reading what you type,** that a mistake or a request changes nothing, and the exit codes.
