@@ -30,6 +30,34 @@ test "a rider goes flat out when nothing less can win, but not for a tie" {
   expect chasing(43).1 > 0.9
 }
 
+// The last rider's move on the last stretch, after five clean chutes that end with some braking.
+fn last_move(take course: Slope, brakes: Int, seconds_to_spare: Int) -> Move {
+  var run = Run.new()
+  for at in 0..5 {
+    pace: runs.Pace = if at < 5 - brakes { :gather } else { :brake }
+    _ = run.ride(edit course, Move { line: :chute, pace }, sure_roll)
+  }
+
+  times: Times = [run.clock() + seconds_to_spare + 1, none, none, none]
+  decide(View { course, times, slot: 3 }, run, :reckless).move
+}
+
+test "of two moves with the same chance to win, the last rider takes the safer" {
+  // Gathering down the chute wins unless it crashes, which is 58 rolls. Braking loses with 58 rolls
+  // too, but 38 of them are wobbles, which still score. The vent rules out the rim.
+  var course = sample_slope()
+  course.cut(5, :rim, :vent)
+  expect last_move(course, 1, 11) == Move { line: :chute, pace: :brake }
+}
+
+test "the last rider takes the safer move even if it wins by less" {
+  // Both win 30 times in 36. Gathering takes 9s or 11s and crashes 6 times, and braking takes 12s
+  // and crashes once.
+  var course = sample_slope()
+  course.cut(5, :chute, :cinders)
+  expect last_move(course, 2, 12) == Move { line: :chute, pace: :brake }
+}
+
 test "a rider who can't win races for the next place" {
   expect 43 < lucky_run([30, 70, none, none], 3, :thrifty).0 < 70
 }
