@@ -1,4 +1,5 @@
 import ./dice
+import ./runs { all_moves }
 import ./samples { ridden_slope, sample_slope, sure_roll }
 
 // Rides with perfect luck, and returns the time and the chance of getting down with those moves.
@@ -95,6 +96,46 @@ test "a rider with any chance to win keeps one" (seed: Int, best: Best, temper: 
     expect (chances.ways_with(run.at(), attempt, attempt.risk.odds(), left) > 0)
       == (chances.within(run.at(), run.speed, left) > 0.0)
     _ = run.ride(edit view.course, move, dice.throw(edit rng))
+  }
+}
+
+// Whether another move is likelier to get down, and no less likely to make any time that matters.
+// Every second matters while riders are to come, but the last has only the posted times to beat.
+fn is_needless_risk(view: View, run: Run, chosen: Move) -> Bool {
+  chances = Chances.new(view.course)
+  times_that_matter = List
+    .filled_by(slowest_time, time => time)
+    .filter(time => { view.slot < 3 or view.times.has(time + 1) })
+
+  taken = runs.attempt(view.course, run.at(), run.speed, chosen)
+  all_moves.any(move => {
+    other = runs.attempt(view.course, run.at(), run.speed, move)
+    ways_within(chances, run, other, slowest_time) > ways_within(chances, run, taken, slowest_time)
+      and times_that_matter.all(time => {
+        ways_within(chances, run, other, time) >= ways_within(chances, run, taken, time)
+      })
+  })
+}
+
+fn ways_within(chances: Chances, run: Run, attempt: runs.Attempt, time: Int) -> Int {
+  chances.ways_with(run.at(), attempt, attempt.risk.odds(), time - run.clock())
+}
+
+test "no rider takes a risk that buys nothing" (seed: Int, tempers: [Temper; 4]) {
+  var rng = random.new(seed)
+  for _ in 0..5 {
+    var view = View { course: slope.draw(edit rng), times: [none; 4], slot: 0 }
+    for slot, temper in tempers {
+      view.slot = slot
+      var run = Run.new()
+      while not run.is_over() {
+        move = decide(view, run, temper).move
+        expect not is_needless_risk(view, run, move)
+        _ = run.ride(edit view.course, move, dice.throw(edit rng))
+      }
+
+      view.times[slot] = run.finishing_time()
+    }
   }
 }
 
