@@ -32,6 +32,8 @@ SPEC.md is a short brief, so README.md has the rules that were chosen. These cho
 - A computer rider bids at random within its own range, and never more than it has: Vesna 2 to 6,
   Bruno 3 to 8 and Tephra 0 to 5. Bruno values a win well above its points, and Vesna a little.
 - A computer rider who can no longer take the lead races for the best place that's worth its risk.
+- Of two moves with the same chance of an equally good result, a computer rider takes the one that's
+  worth more if it does better or worse. So it never takes a risk of crashing that buys nothing.
 - A player who doesn't start first is shown the map again before their first move.
 - If everyone crashes, nobody scores in that heat, and the bids stay paid.
 - The game's lines fit in 80 columns.

@@ -87,5 +87,6 @@ keeps its own slope and scores.
 - **The dice.** A throw gives each of the 216 rolls equally often. In whole contests, the three dice
   don't depend on each other, and one throw doesn't repeat in the next. These tests are statistical.
 - **Computer riders' judgment.** In 20 of the contests, the referee works out the best aim and move
-  from what had been printed so far, and every choice has to match. Their bids cover their ranges.
+  from what had been printed so far, and every choice has to match. In drawn heats, no rider passes
+  over a safer move that's as good for every time that matters. Their bids cover their ranges.
 - **Reading what you type,** that a mistake or a request changes nothing, and the exit codes.

@@ -48,31 +48,27 @@ pub fn decide(view: View, run: Run, temper: Temper) -> Decision uses nothing {
     }
   }
 
+  // The move can make the aim, which takes the lead if anything can.
+  claim can_beat(view.course, run, result.move, result.aim + 1)
+  claim if time_to_beat(view.times) is some(best) {
+    if is_beatable(view.course, run, best) { result.aim < best }
+  }
+
   chances = Chances.new(view.course)
-  aim = choose_aim(view, run, temper, chances)
-
-  chosen = best_move_for(view.course, run, chances, aim)
-  proof reach.slower_is_easier_to_beat(view.course, run, chosen, aim + 1)
-  Decision { move: chosen, aim }
-}
-
-// The move with the best chance of making `aim`, or the quicker of two with the same chance.
-fn best_move_for(course: Slope, run: Run, chances: Chances, aim: Int) -> Move {
-  require not run.is_over()
-  proved require is_beatable(course, run, aim + 1)
-  claim can_beat(course, run, result, aim + 1)
-
-  moves = reach.moves_that_can_beat(course, run, aim + 1)
+  latest = latest_aim(view, run)
+  moves = reach.moves_that_can_beat(view.course, run, latest + 1)
   prove not moves.is_empty()  // So the panic below can't happen.
-  moves.max_by(move => {
-    attempt = runs.attempt(course, run.at(), run.speed, move)
-    (chances.ways_with(run.at(), attempt, attempt.risk.odds(), aim - run.clock()), -attempt.seconds)
+  move = moves.max_by(candidate => {
+    prospect = weigh(view, run, temper, chances, candidate, latest)
+    (prospect.aim_value, prospect.overall_value)
   }) else panic("an aim is always within reach")
+
+  proof reach.slower_is_easier_to_beat(view.course, run, move, latest + 1)
+  Decision { move, aim: weigh(view, run, temper, chances, move, latest).aim }
 }
 
-// Picks the time whose reward is most worth its risk. While the lead is within reach, only times
-// that take the lead are considered.
-fn choose_aim(view: View, run: Run, temper: Temper, chances: Chances) -> Int {
+// While the lead is within reach, a rider only aims at times that take it.
+fn latest_aim(view: View, run: Run) -> Int {
   require not run.is_over()
   claim is_beatable(view.course, run, result + 1)
   claim if time_to_beat(view.times) is some(best) {
@@ -80,25 +76,51 @@ fn choose_aim(view: View, run: Run, temper: Temper, chances: Chances) -> Int {
   }
 
   earliest = reach.earliest_of_all(view.course, run)
-  latest = if time_to_beat(view.times) is some(best) and earliest < best {
+  if time_to_beat(view.times) is some(best) and earliest < best {
     best - 1
   } else {
-    slowest_time
+    max(earliest, slowest_time)
   }
+}
 
-  var aim = earliest, most = 0.0
-  for time in earliest..latest + 1 {
-    invariant earliest <= aim <= max(earliest, latest)
+// What a move offers. `aim` is the time whose reward is most worth its risk, and `aim_value` is
+// that reward times the ways to get it. `overall_value` also counts finishing before or after the
+// aim, so it tells apart two moves of which one misses by a wobble and the other by a crash.
+data Prospect { aim: Int, aim_value: F64 = 0.0, overall_value: F64 = 0.0 }
 
-    chance = chances.within(run.at(), run.speed, time - run.clock())
-    value = chance * worth(view, temper, chances, time)
-    if value > most {
-      aim = time
-      most = value
+fn weigh(
+  view: View,
+  run: Run,
+  temper: Temper,
+  chances: Chances,
+  move: Move,
+  latest: Int,
+) -> Prospect {
+  require not run.is_over()
+  proved require can_beat(view.course, run, move, latest + 1)
+  claim can_beat(view.course, run, move, result.aim + 1) and result.aim <= latest
+
+  attempt = runs.attempt(view.course, run.at(), run.speed, move)
+  odds = attempt.risk.odds()
+  earliest = reach.earliest_finish(view.course, run, move)
+  prove can_beat(view.course, run, move, earliest + 1)
+  proof reach.slower_is_easier_to_beat(view.course, run, move, earliest + 1)
+  var prospect = Prospect { aim: earliest }, quicker_ways = 0
+  for time in earliest..slowest_time + 1 {
+    invariant earliest <= prospect.aim <= latest
+
+    ways = chances.ways_with(run.at(), attempt, odds, time - run.clock())
+    reward = worth(view, temper, chances, time)
+    if time <= latest and F64(ways) * reward > prospect.aim_value {
+      prospect.aim = time
+      prospect.aim_value = F64(ways) * reward
     }
+
+    prospect.overall_value += F64(ways - quicker_ways) * reward
+    quicker_ways = ways
   }
 
-  aim
+  prospect
 }
 
 // What the rider expects from posting this time, if each rider who is still to come goes all out

@@ -172,20 +172,31 @@ def check_best_play(slope, rider, slot, posted, at, speed, clock, aim, move):
     def chance(at, speed, seconds):
         return max(after[seconds] for after in ways[at, speed].values()) / 216 ** (6 - at)
 
-    def value(time):
+    @functools.cache
+    def reward(time):
         prizes = [PRIZES[0] + GLORY[rider], *PRIZES[1:]][sum(other <= time for other in posted):]
         threat = chance(0, 2, time - 1)
-        return chance(at, speed, time - clock) * sum(
+        return sum(
             math.comb(followers, faster) * threat**faster * (1 - threat) ** (followers - faster) * prize
             for faster, prize in enumerate(prizes[: followers + 1])
         )
 
+    def value(move, time):
+        return ways[at, speed][move][time - clock] * reward(time)
+
+    def overall_value(move):
+        within = ways[at, speed][move]
+        return sum((within[t - clock] - within[t - clock - 1]) * reward(t) for t in TIMES[clock + 1:])
+
     possible = [time for time in TIMES[clock:] if chance(at, speed, time - clock) > 0]
     aims = [time for time in possible if all(time < other for other in posted)] or possible
-    assert aim in aims and math.isclose(value(aim), max(map(value, aims)))
+    values = {m: max(value(m, time) for time in aims) for m in MOVES}
+    most = max(values.values())
+    assert aim in aims and math.isclose(value(move, aim), most)
 
-    merit = {m: (ways[at, speed][m][aim - clock], -slope.attempt(at, speed, *m)[1]) for m in MOVES}
-    assert merit[move] == max(merit.values())
+    # Of moves that are level on their aims, the rider takes the one that's worth most overall.
+    level = [m for m in MOVES if math.isclose(values[m], most)]
+    assert math.isclose(overall_value(move), max(map(overall_value, level)))
     tally["choices checked for best play"] += 1
 
 
