@@ -123,7 +123,7 @@ spec fn bids_between(table: Standings, bids: Bids, rider: Rider, low: Int, high:
 }
 
 fn Contest.player_bid(edit self, view: View) -> Points {
-  claim if succeeds { @standings.can_afford(:you, result) }
+  claim if succeeds { 0 <= result <= @standings.points(:you) }
 
   // The bid is the one that was typed, and only one that's out of reach is asked for again.
   claim if succeeds { last Contest.ask<Int> returned typed and typed == result }

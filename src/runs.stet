@@ -1,6 +1,6 @@
 // One rider's run down the slope.
 import ./dice { Ground, Outcome, Risk, Roll }
-import ./slope { Line, Slope, StretchIndex, max_ruts, stretch_count }
+import ./slope { Line, Slope, StretchIndex, stretch_count }
 
 pub const top_speed = 5
 pub const start_speed = 2
@@ -77,7 +77,12 @@ pub fn Run.new() -> Run {
   Run {}
 }
 
-pub fn Run.is_over(self) -> Bool { @has_crashed or @splits.size >= stretch_count }
+pub fn Run.is_over(self) -> Bool {
+  // Only a crash leaves a rider without a time.
+  claim result == (@has_crashed or @finishing_time() is not none)
+
+  @has_crashed or @splits.size >= stretch_count
+}
 
 // The stretch that's next, or the one where the rider crashed.
 pub fn Run.at(self) -> StretchIndex {
@@ -116,7 +121,7 @@ pub fn Run.ride(edit self, edit course: Slope, move: Move, roll: Roll) -> Leg {
   claim @has_crashed == (result.outcome == :crash) and @speed == offered.speed
   claim @splits == match result.outcome {
     :clean => old @splits + [offered.seconds]
-    :wobble => old @splits + [offered.seconds + wobble_seconds]
+    :wobble => old @splits + [offered.seconds + 2]
     :crash => old @splits
   }
 
@@ -129,7 +134,7 @@ pub fn Run.ride(edit self, edit course: Slope, move: Move, roll: Roll) -> Leg {
   // Even a crash exposes and ruts the line that was ridden, and no other.
   spec before = (old course).track(at, move.line)
   claim course.track(at, move.line).ground == (before.ground else dice.ground_for(roll.ground))
-  claim course.track(at, move.line).ruts == min(before.ruts + 1, max_ruts)
+  claim course.track(at, move.line).ruts == min(before.ruts + 1, 3)
   claim every other_at: StretchIndex, other: Line {
     if other_at != at or other != move.line {
       course.track(other_at, other) == (old course).track(other_at, other)

@@ -1,5 +1,5 @@
 import ./samples { sample_slope, sure_roll }
-import ./slope { Site }
+import ./slope { Site, max_ruts }
 
 const dive = Move { line: :chute, pace: :gather }
 const crawl = Move { line: :rim, pace: :brake }
