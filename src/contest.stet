@@ -16,9 +16,17 @@ type Contest { rng: random.Rng, input: io.Reader, standings: Standings }
 type Quit {}
 
 pub fn play(heats: Int, take rng: random.Rng, take input: io.Reader) {
+  // Points carry from heat to heat, and the title is decided from them after the last.
+  claim before Contest.play_heat(playing) { are_carried(playing.standings) }
+  claim before screen.champions(table) {
+    are_carried(table) and Contest.play_heat.calls.size == max(heats, 0)
+  }
+
   var contest = Contest { rng, input, standings: Standings.new() }
   Console.print(screen.introduction)
   for heat in 1..=heats {
+    invariant are_carried(contest.standings) and Contest.play_heat.calls.size == heat - 1
+
     say("=== Heat {heat} of {heats} ===")
     contest.play_heat() catch Quit(_) {
       say("You shoulder your sled and walk down.")
@@ -29,6 +37,12 @@ pub fn play(heats: Int, take rng: random.Rng, take input: io.Reader) {
   }
 
   say(screen.champions(contest.standings))
+}
+
+// Whether these are the points that the latest heat left, or 15 each if there hasn't been one.
+spec fn are_carried(table: Standings) -> Bool {
+  (Contest.play_heat never called and every rider: Rider { table.points(rider) == 15 })
+    or (last Contest.play_heat(left) returned _ and left.standings == table)
 }
 
 fn Contest.play_heat(edit self) {

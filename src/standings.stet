@@ -18,7 +18,11 @@ pub type Bids = [Points; rider_count]
 
 pub type Standings { totals: [Points; rider_count] = [starting_points; rider_count] }
 
-pub fn Standings.new() -> Standings { Standings {} }
+pub fn Standings.new() -> Standings {
+  claim every rider: Rider { result.points(rider) == 15 }
+
+  Standings {}
+}
 
 pub fn Standings.points(self, rider: Rider) -> Points { @totals[Int(rider)] }
 
@@ -77,5 +81,7 @@ pub fn Standings.award_heat(edit self, order: [Rider], times: Times) {
 
 // Riders who are level on points share a rank.
 pub fn Standings.rank(self, rider: Rider) -> Int {
+  claim (result == 1) == every other: Rider { @points(other) <= @points(rider) }
+
   1 + Rider.all.count(other => @points(other) > @points(rider))
 }
