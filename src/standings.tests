@@ -9,14 +9,17 @@ test "of two equal bids, the rider who trails starts later" (seed: Int) {
   expect table.hold_auction([3, 3, 3, 3], edit rng) == [Rider.vesna, :tephra, :you, :bruno]
 }
 
-test "lots can give any order when all else is level" {
-  var orders = Set<List<Rider>>(), rng = random.new(1)
-  for _ in 0..500 {
+test "lots give each order as often as any other when all else is level" {
+  var orders = Map<List<Rider>, Int>(), rng = random.new(1)
+  for _ in 0..24 * 1000 {
     var table = Standings.new()
-    _ = orders.add(table.hold_auction([0, 0, 0, 0], edit rng))
+    orders.increment(table.hold_auction([0, 0, 0, 0], edit rng))
   }
 
   expect orders.size == 24
+
+  // One standard deviation is 31.
+  expect orders.all((_, count) => 870 <= count <= 1130)
 }
 
 test "a bid is from nothing up to all of a rider's points" {

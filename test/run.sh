@@ -8,6 +8,11 @@ cat moves | "$PROGRAM" --seed 7 > second
 diff first second
 grep -q 'Heat 4 of 4' first
 
+# A contest that picked its own seed can be played again from the seed that it printed.
+"$PROGRAM" < moves > unseeded
+"$PROGRAM" --seed "$(sed -n '1s/.*(seed \(.*\))$/\1/p' unseeded)" < moves > replayed
+diff unseeded replayed
+
 "$PROGRAM" --help | grep -q usage
 
 code=0
