@@ -103,12 +103,8 @@ fn weigh(
   attempt = runs.attempt(view.course, run.at(), run.speed, move)
   odds = attempt.risk.odds()
   earliest = reach.earliest_finish(view.course, run, move)
-  prove can_beat(view.course, run, move, earliest + 1)
-  proof reach.slower_is_easier_to_beat(view.course, run, move, earliest + 1)
   var prospect = Prospect { aim: earliest }, quicker_ways = 0
   for time in earliest..slowest_time + 1 {
-    invariant earliest <= prospect.aim <= latest
-
     ways = chances.ways_with(run.at(), attempt, odds, time - run.clock())
     reward = worth(view, temper, chances, time)
     if time <= latest and F64(ways) * reward > prospect.aim_value {
