@@ -11,6 +11,15 @@ SPEC.md is a short brief, so README.md has the rules that were chosen. These cho
   could make the real odds differ, or that a computer rider could read.
 - **What does "win" mean for a computer rider?** Beating the best time posted so far in the heat.
   A line "can win" if any choices and rolls after it do that, however unlikely they are.
+- **Should computer riders play for the title?** They bid and ride without looking at the standings.
+  So one whose lead can't be caught still bids in the last heat, and on rare occasions loses the
+  title by it. It could bid nothing there.
+- **Should a computer rider ride for a time, or for the most points?** It picks the one time that's
+  most worth its risk, and counts its other finishes only to settle a tie. So it takes a slightly
+  better chance of its aim even where a safer move would score more on average.
+- **Should the seed be shown at the start?** It is, so that a contest can be played again. A player
+  could use it in a second copy of the game to see the dice and the bids ahead. Showing it at the end
+  would stop that.
 
 ## Rules that must always hold
 1. The crash odds that I'm shown are exactly the odds that I roll.

@@ -54,7 +54,7 @@ These hold for every slope, roll and choice. Each says where its proof stops.
   that the last printed menu was drawn from. The menu's text and the fairness of a throw are only
   tested.
 - **The formulas** above for speed, time, danger and the outcome of a roll. The numbers for each
-  line's grip and each ground, and which ground a die gives, are only tested.
+  line's length and grip and for each ground, and which ground a die gives, are only tested.
 - **The slope.** A heat starts on a slope with no hazards or ruts, and only a rider's run adds any.
   A ride exposes and ruts the line that was ridden and no other, and never changes exposed ground.
   Each rider gets the slope as the last one left it, and if you don't start first, its map is
@@ -66,15 +66,16 @@ These hold for every slope, roll and choice. Each says where its proof stops.
 - **Going for the win.** If any move could still beat the best time, a computer rider chooses one
   that could. That it picks the best of them is only tested.
 - **Times.** A finishing time is the sum of six stretches, each of which is the time on offer, plus
-  2 seconds for a wobble. A rider who crashes has no time. Each rider gets one run, and its time is
-  the one that's posted and scored.
+  2 seconds for a wobble. A rider has a time unless they crash. Each rider gets one run, and its
+  time is the one that's posted and scored.
 - **The auction.** Riders go down in the auction's order. A higher bid starts later, and of equal
-  bids, the rider who trails. Your bid is the first one you give that you can afford, each computer
-  rider's is within its range in NOTES.md, and none is more than its rider has. The lots are only
-  tested.
+  bids, the rider who trails. Your bid is the first one you give that you can afford. A computer
+  rider's is within its range in NOTES.md, or all that it has if that's less. Nobody bids more than
+  they have. That the bids are sealed and the lots are fair is only tested.
 - **Points.** Finishers score 30, 12, 6 and 2 by their times, a tie goes to the earlier run, and a
   crash scores nothing. Over a heat that's played out, a rider's points change by exactly their
-  prize less their bid. Carrying them from heat to heat, and naming the champion, are only tested.
+  prize less their bid. Everyone starts with 15, points carry from heat to heat, and those with the
+  most rank first. The line that names the champion from the final points is only tested.
 
 No proof says that the game never panics. Indexes, sums and number ranges that the compiler can't
 show to be safe are checked at run time, and so is that a run isn't over when it's ridden.
@@ -86,7 +87,9 @@ keeps its own slope and scores.
   and that lines fit in 80 columns. The printed crash odds are also tried for every possible risk.
 - **The dice.** A throw gives each of the 216 rolls equally often. In whole contests, the three dice
   don't depend on each other, and one throw doesn't repeat in the next. These tests are statistical.
-- **Computer riders' judgment.** In 20 of the contests, the referee works out the best aim and move
-  from what had been printed so far, and every choice has to match. In drawn heats, no rider passes
-  over a safer move that's as good for every time that matters. Their bids cover their ranges.
-- **Reading what you type,** that a mistake or a request changes nothing, and the exit codes.
+- **Computer riders' judgment.** In 20 of the contests, the referee works out each aim and move by
+  the riders' own rule, from what had been printed so far, and every choice has to match. In drawn
+  heats, no rider passes over a safer move that's as good for every time that matters. Their bids
+  cover their ranges, and don't depend on yours.
+- **Reading what you type,** that a mistake or a request changes nothing, that the printed seed
+  replays the contest, and the exit codes.
