@@ -8,7 +8,7 @@ import ./runs { Leg, Move, Run }
 import ./scoring { Slot, Times, rider_count }
 import ./screen
 import ./slope { Slope }
-import ./standings { Bids, Points, Rider, Standings }
+import ./standings { Bids, HeatsLeft, Points, Rider, Standings }
 
 type Contest { rng: random.Rng, input: io.Reader, standings: Standings }
 
@@ -17,10 +17,13 @@ type Quit {}
 
 pub fn play(heats: Int, take rng: random.Rng, take input: io.Reader) {
   // Points carry from heat to heat, and the title is decided from them after the last.
-  claim before Contest.play_heat(playing) { are_carried(playing.standings) }
+  claim before Contest.play_heat(playing, _) { are_carried(playing.standings) }
   claim before screen.champions(table) {
     are_carried(table) and Contest.play_heat.calls.size == max(heats, 0)
   }
+
+  // Each heat is told how many are left, so only the last is a race for the title.
+  claim before Contest.play_heat(_, left) { left == heats - Contest.play_heat.calls.size }
 
   var contest = Contest { rng, input, standings: Standings.new() }
   Console.print(screen.introduction)
@@ -28,7 +31,7 @@ pub fn play(heats: Int, take rng: random.Rng, take input: io.Reader) {
     invariant are_carried(contest.standings) and Contest.play_heat.calls.size == heat - 1
 
     say("=== Heat {heat} of {heats} ===")
-    contest.play_heat() catch Quit(_) {
+    contest.play_heat(heats - heat + 1) catch Quit(_) {
       say("You shoulder your sled and walk down.")
       return
     }
@@ -42,10 +45,15 @@ pub fn play(heats: Int, take rng: random.Rng, take input: io.Reader) {
 // Whether these are the points that the latest heat left, or 15 each if there hasn't been one.
 spec fn are_carried(table: Standings) -> Bool {
   (Contest.play_heat never called and every rider: Rider { table.points(rider) == 15 })
-    or (last Contest.play_heat(left) returned _ and left.standings == table)
+    or (last Contest.play_heat(left, _) returned _ and left.standings == table)
 }
 
-fn Contest.play_heat(edit self) {
+fn Contest.play_heat(edit self, heats_left: HeatsLeft) {
+  // The bids go by the points that the heat began with.
+  claim before Contest.auction(bidding, _, left) {
+    bidding.standings == old @standings and left == heats_left
+  }
+
   // Each rider gets the slope as the last one left it, and the times that were really posted.
   claim before Contest.take_turn(_, view, _) {
     is_as_left(view.course) and are_as_posted(view.times)
@@ -73,7 +81,7 @@ fn Contest.play_heat(edit self) {
 
   var view = View { course: slope.draw(edit @rng), times: [none; rider_count], slot: 0 }
   Console.print("Fresh ash covers the slope.\n{screen.map(view.course)}")
-  order = @auction(view)
+  order = @auction(view, heats_left)
   var finished = List<Run>()
   for slot, rider in order {
     invariant Contest.take_turn.calls.size == slot
@@ -103,14 +111,15 @@ spec fn are_as_posted(times: Times) -> Bool {
 }
 
 // Returns the starting order. The bids are sealed, so none is shown until all are in.
-fn Contest.auction(edit self, view: View) -> List<Rider> {
-  // The player bids what they typed, and each computer rider bids within their range in NOTES.md.
+fn Contest.auction(edit self, view: View, heats_left: HeatsLeft) -> List<Rider> {
+  // The player bids what they typed, and each computer rider bids by their range in NOTES.md.
   claim before Standings.hold_auction(table, bids, _) {
     last Contest.player_bid returned typed
       and bids[Int(Rider.you)] == typed
-      and bids_between(table, bids, :vesna, 2, 6)
-      and bids_between(table, bids, :bruno, 3, 8)
-      and bids_between(table, bids, :tephra, 0, 5)
+      and table == old @standings
+      and bids_between(table, heats_left, bids, :vesna, 2, 6)
+      and bids_between(table, heats_left, bids, :bruno, 3, 8)
+      and bids_between(table, heats_left, bids, :tephra, 0, 5)
   }
 
   claim if succeeds {
@@ -120,7 +129,7 @@ fn Contest.auction(edit self, view: View) -> List<Rider> {
   var bids: Bids = [0; rider_count]
   for rider in Rider.all {
     bids[Int(rider)] = if rivals.temper_of(rider) is some(temper) {
-      rivals.bid(temper, @standings.points(rider), edit @rng)
+      rivals.bid(temper, @standings.points(rider), @standings.lead(rider), heats_left, edit @rng)
     } else {
       @player_bid(view)
     }
@@ -131,9 +140,20 @@ fn Contest.auction(edit self, view: View) -> List<Rider> {
   order
 }
 
-// A rider who can't afford `low` bids all that they have.
-spec fn bids_between(table: Standings, bids: Bids, rider: Rider, low: Int, high: Int) -> Bool {
-  min(low, table.points(rider)) <= bids[Int(rider)] <= min(high, table.points(rider))
+// Whether the rider's bid is one that a usual bid from `low` to `high` would lead to.
+spec fn bids_between(
+  table: Standings,
+  heats_left: Int,
+  bids: Bids,
+  rider: Rider,
+  low: Int,
+  high: Int,
+) -> Bool {
+  points = table.points(rider)
+  lead = table.lead(rider)
+  rivals.bid_for(low, points, lead, heats_left)
+    <= bids[Int(rider)]
+    <= rivals.bid_for(high, points, lead, heats_left)
 }
 
 fn Contest.player_bid(edit self, view: View) -> Points {

@@ -25,8 +25,8 @@ test "a bid has to be affordable, and the highest starts last" with scenarios {
 }
 
 // Each computer rider's row of the first auction, without their place in the order.
-fn rival_bids(seed: Int, your_bid: Int) -> List<Text> {
-  output = run_command("--seed {seed}", input: "{your_bid}\n").stdout
+fn rival_bids(seed: Int, heats: Int, your_bid: Int) -> List<Text> {
+  output = run_command("--seed {seed} --heats {heats}", input: "{your_bid}\n").stdout
   (_, some(rest)) = output.cut_text("Points left\n") else panic("no auction")
   rest.lines()
     .first_items(4)
@@ -38,9 +38,10 @@ fn rival_bids(seed: Int, your_bid: Int) -> List<Text> {
 test "bids are sealed, so yours doesn't change a computer rider's" with scenarios {
   with_tool(() => {
     seed = each(1..=5)
-    expected = rival_bids(seed, 0)
+    heats = each(1, 4)
+    expected = rival_bids(seed, heats, 0)
     expect expected.size == 3
-    for bid in 1..=15 { expect rival_bids(seed, bid) == expected }
+    for bid in 1..=15 { expect rival_bids(seed, heats, bid) == expected }
   })
 }
 

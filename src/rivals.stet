@@ -5,7 +5,7 @@ import ./reach { can_beat, is_beatable }
 import ./runs { Move, Run }
 import ./scoring { Slot, Times, prize_for, rider_count, time_to_beat }
 import ./slope { Slope }
-import ./standings { Points, Rider }
+import ./standings { HeatsLeft, Points, Rider }
 
 // `glory` is what a win is worth to the rider on top of its points.
 pub table Temper | glory: F64 | lowest_bid: Points | highest_bid: Points {
@@ -22,11 +22,44 @@ pub table temper_of(rider: Rider) -> Temper? {
   :tephra => :thrifty
 }
 
-pub fn bid(temper: Temper, points: Points, edit rng: random.Rng) -> Points {
-  claim result <= points
-  claim min(temper.lowest_bid, points) <= result <= temper.highest_bid
+// What a rider who can still catch the leader adds to their bid in the last heat.
+const chaser_raise = 4
 
-  min(rng.between(temper.lowest_bid, temper.highest_bid), points)
+// `lead` is over the best of the other riders, and `heats_left` counts this one.
+pub fn bid(
+  temper: Temper,
+  points: Points,
+  lead: Int,
+  heats_left: HeatsLeft,
+  edit rng: random.Rng,
+) -> Points {
+  claim result <= points
+  claim bid_for(temper.lowest_bid, points, lead, heats_left)
+    <= result
+    <= bid_for(temper.highest_bid, points, lead, heats_left)
+
+  // Nobody bids away a title that's already won, or a last gap that a win would close.
+  claim if lead >= 30 * heats_left { lead - result >= 30 * heats_left }
+  claim if heats_left == 1 and -30 <= lead < 0 { lead - result + 30 >= 0 }
+
+  // This is drawn even when it isn't used, so that the standings don't change the dice that follow.
+  usual = rng.between(temper.lowest_bid, temper.highest_bid)
+  top_prize = prize_for(1)
+
+  // A contest can have so many heats that multiplying would overflow.
+  if lead / top_prize >= heats_left { return 0 }
+  if heats_left == 1 and -top_prize <= lead < 0 {
+    min(min(usual + chaser_raise, top_prize + lead), points)
+  } else {
+    min(usual, points)
+  }
+}
+
+// The rule in NOTES.md, for a rider whose usual random bid is `usual`.
+pub spec fn bid_for(usual: Int, points: Int, lead: Int, heats_left: Int) -> Int {
+  gap = -lead
+  if lead >= 30 * heats_left { return 0 }
+  min(if heats_left == 1 and 1 <= gap <= 30 { min(usual + 4, 30 - gap) } else { usual }, points)
 }
 
 // All that a rider knows of the heat. The player is shown the same, and the dice aren't in it.

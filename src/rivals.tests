@@ -1,6 +1,7 @@
 import ./dice
 import ./runs { all_moves }
 import ./samples { ridden_slope, sample_slope, sure_roll }
+import ./standings { Standings }
 
 // Rides with perfect luck, and returns the time and the chance of getting down with those moves.
 fn lucky_run(times: Times, slot: Slot, temper: Temper) -> (Int, F64) {
@@ -148,7 +149,50 @@ test "Bruno values a win well above its points, Vesna a little, and Tephra no mo
 
 test "a rider with few points bids what they have" (seed: Int) {
   var rng = random.new(seed)
-  expect bid(:reckless, 1, edit rng) == 1
-  expect bid(:reckless, 0, edit rng) == 0
-  expect 3 <= bid(:reckless, 100, edit rng) <= 8
+  expect bid(:reckless, 1, 0, 4, edit rng) == 1
+  expect bid(:reckless, 0, 0, 4, edit rng) == 0
+  expect 3 <= bid(:reckless, 100, 0, 4, edit rng) <= 8
+}
+
+// The lowest and highest bids of Vesna, Bruno and Tephra. The player's points come first.
+fn bid_ranges(points: [Points; 4], heats_left: HeatsLeft) -> List<(Int, Int)> {
+  var table = Standings.new(), rng = random.new(1), ranges = List<(Int, Int)>()
+  _ = table.hold_auction([15; 4], edit rng)
+  for rider in Rider.all {
+    for _ in 0..points[Int(rider)] { table.award(rider, 1) }
+  }
+
+  for rider in Rider.all {
+    temper = temper_of(rider) else continue
+    var bids = List<Int>()
+    for _ in 0..200 {
+      bids.push(bid(temper, table.points(rider), table.lead(rider), heats_left, edit rng))
+    }
+
+    bids.sort()
+    ranges.push((bids[0], bids[199]))
+  }
+
+  ranges
+}
+
+test "in the last heat, a rider who can catch the leader bids more, and keeps the gap in reach" {
+  expect bid_ranges([50, 45, 26, 6], 1) == [(6, 10), (6, 6), (0, 5)]
+  expect bid_ranges([20, 72, 42, 30], 1) == [(0, 0), (0, 0), (0, 5)]
+  expect bid_ranges([20, 20, 19, 3], 1) == [(2, 6), (7, 12), (3, 3)]
+  expect bid_ranges([20, 71, 42, 40], 1) == [(2, 6), (1, 1), (0, 5)]
+}
+
+test "in any heat, a rider who can't be caught bids nothing" {
+  expect bid_ranges([20, 20, 80, 10], 2) == [(2, 6), (0, 0), (0, 5)]
+  expect bid_ranges([20, 20, 79, 10], 2) == [(2, 6), (3, 8), (0, 5)]
+  expect bid_ranges([20, 20, 40, 10], 2) == [(2, 6), (3, 8), (0, 5)]
+  expect bid_ranges([20, 20, 80, 10], Int.max_value()) == [(2, 6), (3, 8), (0, 5)]
+}
+
+test "a bid of nothing doesn't change the dice that follow" (seed: Int) {
+  var safe = random.new(seed), level = random.new(seed)
+  _ = bid(:steady, 100, 60, 2, edit safe)
+  _ = bid(:steady, 100, 0, 2, edit level)
+  expect dice.throw(edit safe) == dice.throw(edit level)
 }

@@ -13,6 +13,9 @@ pub const starting_points = 15
 
 pub type Points = Int where it >= 0
 
+// This counts the heat that's being played, so it's 1 in the last.
+pub type HeatsLeft = Int where it >= 1
+
 // Each rider's sealed bid, in the order of `Rider.all`.
 pub type Bids = [Points; rider_count]
 
@@ -77,6 +80,19 @@ pub fn Standings.award_heat(edit self, order: [Rider], times: Times) {
 
     @award(rider, scoring.points(times, slot))
   }
+}
+
+// How far the rider is ahead of the best of the others. It's negative for one who trails.
+pub fn Standings.lead(self, rider: Rider) -> Int {
+  claim every other: Rider { other == rider or result <= @points(rider) - @points(other) }
+  claim any other: Rider { other != rider and result == @points(rider) - @points(other) }
+
+  var most = 0
+  for other in Rider.all {
+    if other != rider { most = max(most, @points(other)) }
+  }
+
+  @points(rider) - most
 }
 
 // Riders who are level on points share a rank.

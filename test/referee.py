@@ -249,17 +249,30 @@ def check_run(slope, rider, slot, text, posted, checks_best_play):
     return sum(splits), summary
 
 
-def check_heat(heat, points, checks_best_play):
+def check_rival_bid(rider, bid, points, heats_left):
+    gap = max(total for other, total in points.items() if other != rider) - points[rider]
+    if -gap >= 30 * heats_left:
+        assert bid == 0
+        tally["bids by a rider who can't be caught"] += 1
+    elif heats_left == 1 and 1 <= gap <= 30:
+        assert bid in [min(usual + 4, 30 - gap, points[rider]) for usual in BIDS[rider]]
+        tally["bids to catch the leader"] += 1
+    else:
+        assert bid in [min(usual, points[rider]) for usual in BIDS[rider]]
+        if points[rider] > max(BIDS[rider]):
+            free_bids[rider].add(bid)
+
+
+def check_heat(heat, points, heats_left, checks_best_play):
     bids = re.findall(r"^\d\w\w +(\w+) +(\d+) +(\d+)$", heat, re.M)
     assert sorted(rider for rider, _, _ in bids) == sorted(points)
     priority = [(int(bid), -points[rider]) for rider, bid, _ in bids]
     assert priority == sorted(priority)
+    points_before = dict(points)
     for rider, bid, left in bids:
         assert int(bid) <= points[rider]
         if rider in BIDS:
-            assert int(bid) in [min(wanted, points[rider]) for wanted in BIDS[rider]]
-            if points[rider] > max(BIDS[rider]):
-                free_bids[rider].add(int(bid))
+            check_rival_bid(rider, int(bid), points_before, heats_left)
         points[rider] -= int(bid)
         assert points[rider] == int(left)
 
@@ -309,8 +322,8 @@ def check_contest(seed):
     points = dict.fromkeys(["You", "Vesna", "Bruno", "Tephra"], 15)
     heats = output.split("=== Heat")[1:]
     assert len(heats) == 4
-    for heat in heats:
-        check_heat(heat, points, seed < CONTESTS_WITH_BEST_PLAY)
+    for played, heat in enumerate(heats):
+        check_heat(heat, points, len(heats) - played, seed < CONTESTS_WITH_BEST_PLAY)
     for rider, total in points.items():
         assert (rider in output.splitlines()[-1]) == (total == max(points.values()))
 
@@ -326,6 +339,7 @@ print(dict(tally))
 assert tally["choices where only some moves could win"] > 1000
 assert tally["choices checked for best play"] > 1000
 assert tally["later starts by the player"] > 300 and tally["maps asked for"] > 300
+assert tally["bids by a rider who can't be caught"] > 20 and tally["bids to catch the leader"] > 100
 
 # A computer rider with points to spare uses the whole of their range.
 assert free_bids == {rider: set(bids) for rider, bids in BIDS.items()}
