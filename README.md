@@ -41,6 +41,11 @@ percentages are rounded. "At best" is your finishing time if all the rest goes f
   A line holds three at most.
 - **Points.** Finishers score 30, 12, 6 and 2, and a tie goes to whoever posted the time first. The
   most points after the last heat wins, and riders who are level share the title.
+- **The title line.** In the last heat, a line under each rider's start says what their run means,
+  as in `Title: sure with 44s or less, alive with any finish.` A result is *sure* if it makes them
+  champion whatever the riders still to come do, and *alive* if it does for something that those
+  could do, supposing that they may crash or post any time at all. The line gives the worst result of
+  each kind, but no time that's quicker than the slope allows. If there's none, it's `out of reach`.
 
 A computer rider works backward from the finish line to find its chance of making each time. It aims
 for the time that's most worth its risk, allowing for the riders still to come, and aims again at

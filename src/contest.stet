@@ -9,6 +9,7 @@ import ./scoring { Slot, Times, rider_count }
 import ./screen
 import ./slope { Slope }
 import ./standings { Bids, HeatsLeft, Points, Rider, Standings }
+import ./title { Outlook }
 
 type Contest { rng: random.Rng, input: io.Reader, standings: Standings }
 
@@ -82,6 +83,7 @@ fn Contest.play_heat(edit self, heats_left: HeatsLeft) {
   var view = View { course: slope.draw(edit @rng), times: [none; rider_count], slot: 0 }
   Console.print("Fresh ash covers the slope.\n{screen.map(view.course)}")
   order = @auction(view, heats_left)
+  if heats_left == 1 { view.totals = @standings.in_order(order) }
   var finished = List<Run>()
   for slot, rider in order {
     invariant Contest.take_turn.calls.size == slot
@@ -212,8 +214,8 @@ fn Contest.rival_run(edit self, edit view: View, rider: Rider, temper: Temper) -
 
   claim result.is_over() and is_current(view, result, old view)
 
-  say(screen.start_line(view, rider))
   var run = Run.new(), legs = List<(Int, Leg)>()
+  announce(view, rider, view.outlook(run))
   while not run.is_over() {
     invariant is_current(view, run, old view)
 
@@ -255,9 +257,9 @@ fn Contest.player_run(edit self, edit view: View) -> Run {
     }
   }
 
-  say(screen.start_line(view, :you))
-  if view.slot > 0 { Console.print(screen.map(view.course)) }
   var run = Run.new()
+  announce(view, :you, view.outlook(run))
+  if view.slot > 0 { Console.print(screen.map(view.course)) }
   while not run.is_over() {
     invariant is_current(view, run, old view)
 
@@ -268,6 +270,11 @@ fn Contest.player_run(edit self, edit view: View) -> Run {
 
   Console.print(screen.finish_line(view, :you, run))
   run
+}
+
+fn announce(view: View, rider: Rider, outlook: Outlook?) {
+  say(screen.start_line(view, rider))
+  if outlook is some(needs) { Console.print(screen.title_line(needs)) }
 }
 
 // Whether the view and the run are as the latest ride left them, for a rider who began with a new

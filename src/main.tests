@@ -52,12 +52,27 @@ test "a contest needs at least one heat" with scenarios {
   })
 }
 
+test "a title line follows each start line of the last heat, and a lone heat is a last heat"
+    with scenarios {
+  with_tool(() => {
+    heats = each(1, 2)
+    output = run_command("--seed 3 --heats {heats}", input: careful_heats(heats)).stdout
+    (earlier, some(last)) = output.cut_text("=== Heat {heats}") else panic("no last heat")
+    expect not earlier.contains("Title:")
+    expect last.count("Title:") == 4 and last.count(" ---\nTitle: ") == 4
+    if heats == 1 {
+      expect last.contains("You: 1st down, no time to beat ---\nTitle: alive even with a crash.\n")
+    }
+  })
+}
+
 test "requests and mistakes don't use up a move or change the dice" with scenarios {
   with_tool(() => {
     plain = run_command("--seed 1", input: "0\n" + "1\n".repeat(6)).stdout
     chatty =
       run_command("--seed 1", input: "0\nhelp\nmap\nstandings\n\n7\n" + "1\n".repeat(6)).stdout
-    expect chatty.contains("THE ROLL") and chatty.count("Standings") == 2
+    expect chatty.contains("THE ROLL") and chatty.contains("THE TITLE")
+    expect chatty.count("Standings") == 2
     expect chatty.count("That isn't a choice") == 2
     expect chatty.cut_text("Against").1 == plain.cut_text("Against").1
   })

@@ -6,6 +6,7 @@ import ./runs { Move, Run }
 import ./scoring { Slot, Times, prize_for, rider_count, time_to_beat }
 import ./slope { Slope }
 import ./standings { HeatsLeft, Points, Rider }
+import ./title { Outlook, Race, Totals }
 
 // `glory` is what a win is worth to the rider on top of its points.
 pub table Temper | glory: F64 | lowest_bid: Points | highest_bid: Points {
@@ -63,7 +64,17 @@ pub spec fn bid_for(usual: Int, points: Int, lead: Int, heats_left: Int) -> Int 
 }
 
 // All that a rider knows of the heat. The player is shown the same, and the dice aren't in it.
-pub data View { course: Slope, times: Times, slot: Slot }
+// Only the last heat is a race for the title, so only it has `totals`.
+pub data View { course: Slope, times: Times, slot: Slot, totals: Totals? = none }
+
+pub fn View.race(self) -> Race? { Race { totals: try @totals, times: @times, slot: @slot } }
+
+// What the rest of this run can mean for the title. It's none before the last heat.
+pub fn View.outlook(self, run: Run) -> Outlook? {
+  require not run.is_over()
+
+  (try @race()).outlook(reach.earliest_of_all(@course, run))
+}
 
 // `aim` is the finishing time that the rider is trying for.
 pub data Decision { move: Move, aim: Int }

@@ -7,6 +7,7 @@ import ./runs { Leg, Run, all_moves, wobble_seconds }
 import ./scoring { time_to_beat }
 import ./slope { Line, Slope, Track, stretch_count }
 import ./standings { Bids, Rider, Standings }
+import ./title { Need, Outlook }
 
 pub const introduction = """
   You race steady Vesna, reckless Bruno and thrifty Tephra down a volcano.
@@ -32,6 +33,10 @@ pub const rules = """
   THE BIDS  Before each heat, everyone makes a sealed bid and pays it in points.
     A higher bid starts later. Of equal bids, the rider who trails starts later.
     Whoever has the most points after the last heat is the champion.
+  THE TITLE  In the last heat, a title line gives each rider's worst result that
+    is "sure" to make them champion, whatever the riders to come do, and the
+    worst that keeps them "alive", if those riders do the right things. It
+    supposes that they may crash or post any time. A shared title counts.
   TYPE  A move's number or name (6, chute gather, cg), map, standings or quit.
   """
 
@@ -145,6 +150,25 @@ pub fn start_line(view: View, rider: Rider) -> Text {
   }
 
   "--- {rider.title}: {ordinal(view.slot + 1)} down, {target} ---"
+}
+
+// What a run in the last heat means, for a rider who is about to start it.
+pub fn title_line(outlook: Outlook) -> Text {
+  var halves = List<Text>()
+  if outlook.sure is some(need) { halves.push("sure {need_text(need)}") }
+  if outlook.alive is some(need) and outlook.alive != outlook.sure {
+    halves.push("alive {need_text(need)}")
+  }
+
+  if halves.is_empty() { "Title: out of reach." } else { "Title: {halves.join(", ")}." }
+}
+
+fn need_text(need: Need) -> Text {
+  match need {
+    :time(limit) => "with {limit}s or less"
+    :finish => "with any finish"
+    :nothing => "even with a crash"
+  }
 }
 
 // A computer rider's run, with the time that they were aiming for on each stretch.

@@ -36,6 +36,22 @@ test "the menu shows each move's odds, and marks those that can't win" {
     """
 }
 
+fn line_for(sure: Need?, alive: Need?) -> Text { title_line(Outlook { sure, alive }) }
+
+test line_for {
+  none, none           => "Title: out of reach."
+  :time(43), :time(43) => "Title: sure with 43s or less."
+  :finish, :finish     => "Title: sure with any finish."
+  :nothing, :nothing   => "Title: sure even with a crash."
+  :time(43), :time(44) => "Title: sure with 43s or less, alive with 44s or less."
+  :time(43), :finish   => "Title: sure with 43s or less, alive with any finish."
+  :time(44), :nothing  => "Title: sure with 44s or less, alive even with a crash."
+  none, :time(43)      => "Title: alive with 43s or less."
+  none, :nothing       => "Title: alive even with a crash."
+}
+
+test "the rules fit in 80 columns" { expect rules.lines().all(line => line.size <= 80) }
+
 test "for every risk, the printed odds are the share of rolls that crash" {
   risk = Risk {
     difficulty: each(-2..=8),

@@ -29,6 +29,13 @@ pub fn Standings.new() -> Standings {
 
 pub fn Standings.points(self, rider: Rider) -> Points { @totals[Int(rider)] }
 
+// Each rider's points, in starting order.
+pub fn Standings.in_order(self, order: [Rider]) -> [Points; rider_count] {
+  require order.size == rider_count
+
+  [@points(order[0]), @points(order[1]), @points(order[2]), @points(order[3])]
+}
+
 pub fn Standings.can_afford(self, rider: Rider, bid: Int) -> Bool { 0 <= bid <= @points(rider) }
 
 // Takes every bid, and returns the riders in starting order. Of two equal bids, the rider with

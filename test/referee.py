@@ -113,6 +113,51 @@ class Slope:
         return ways
 
 
+class Race:
+    """The last heat as a rider starts. `totals` and `posted` are in starting order, and a crash is None."""
+
+    def __init__(self, totals, posted, quickest):
+        self.totals, self.posted, self.slot = totals, posted, len(posted)
+        self.verdicts = functools.cache(self.verdicts)
+
+        # From the worst result to the best.
+        results = [None, *reversed(TIMES[quickest:])]
+        words = {None: "even with a crash", TIMES[-1]: "with any finish"}
+        worst = {}
+        for kind, holds in ("sure", all), ("alive", any):
+            for result in results:
+                if holds(self.verdicts(result)):
+                    worst.setdefault(words.get(result, f"with {result}s or less"), kind)
+                    break
+        self.line = f"Title: {', '.join(f'{kind} {half}' for half, kind in worst.items()) or 'out of reach'}."
+
+    def is_won(self, result, later):
+        times = [*self.posted, result, *later]
+        final = list(self.totals)
+        for (_, slot), prize in zip(sorted((t, s) for s, t in enumerate(times) if t is not None), PRIZES):
+            final[slot] += prize
+        return final[self.slot] == max(final)
+
+    def verdicts(self, result):
+        """Returns the set of answers to whether this result wins, over all that the rest could do."""
+        known = [time for time in [*self.posted, result] if time is not None] or [50]
+        if known == [result] != [50]:
+            return self.verdicts(50)  # A lone time is like any other, and this saves most of the work.
+        near = {None} | {time + step for time in known for step in range(-3, 4)}
+        return {self.is_won(result, later) for later in itertools.product(near, repeat=3 - self.slot)}
+
+
+def check_title_line(line, time, is_champion):
+    """Checks the line's own words against how the contest came out."""
+    met = [
+        kind for kind, limit, need in re.findall(r"(sure|alive) (?:with (\d+)s|(with any|even))", line)
+        if need == "even" or (time is not None and (need or time <= int(limit)))
+    ]
+    assert is_champion or "sure" not in met
+    assert met or not is_champion
+    tally[re.sub(r"\d+", "N", line)] += 1
+
+
 def rival_legs(text):
     pattern = r"^(.* \d+s +(\w+) (\w+) +(?:\? )?(\w+) +(\d+/\d+) +(-?\d+) +(\d)\+(\d) *(\w*))$"
     for row, line, pace, ground, odds, danger, a, b, result in re.findall(pattern, text, re.M):
@@ -276,7 +321,7 @@ def check_heat(heat, points, heats_left, checks_best_play):
         points[rider] -= int(bid)
         assert points[rider] == int(left)
 
-    slope, times, summaries = Slope(heat), {}, {}
+    slope, times, summaries, title_lines = Slope(heat), {}, {}, {}
     auction, *runs = heat.split("\n--- ")
     assert slope.map() in words(auction.split("Your bid?")[0])
     check_map_requests(slope, auction)
@@ -286,6 +331,13 @@ def check_heat(heat, points, heats_left, checks_best_play):
         best = min(times.values(), default=None)
         assert text.startswith(f"{rider}: {PLACES[slot]} down")
         assert (f" {best}s to beat" if best else "no time to beat") in text.splitlines()[0]
+        race = None
+        if heats_left == 1:
+            posted = [times.get(other) for other, _, _ in bids[:slot]]
+            race = Race([int(left) for _, _, left in bids], posted, min(slope.earliest(0, 2).values()))
+            assert text.splitlines()[1] == race.line
+            title_lines[rider] = race.line
+        assert text.count("Title:") == (race is not None)
         if rider == "You" and slot > 0:
             assert slope.map() in words(text.split("Stretch 1:")[0])
             tally["later starts by the player"] += 1
@@ -299,6 +351,9 @@ def check_heat(heat, points, heats_left, checks_best_play):
         results.append(f"{place} {rider} {summaries[rider]} +{prize}")
     results += [f"out {rider} {summary} +0" for rider, summary in summaries.items() if rider not in times]
     assert words("\n".join(results)) in words(runs[-1])
+
+    for rider, line in title_lines.items():
+        check_title_line(line, times.get(rider), points[rider] == max(points.values()))
 
     standings = re.findall(r"^(\d)\w\w +(\w+) +(\d+)$", heat.split("Standings")[1], re.M)
     assert {rider: int(total) for _, rider, total in standings} == points
