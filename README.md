@@ -46,6 +46,7 @@ percentages are rounded. "At best" is your finishing time if all the rest goes f
   champion whatever the riders still to come do, and *alive* if it does for something that those
   could do, supposing that they may crash or post any time at all. The line gives the worst result of
   each kind, but no time that's quicker than the slope allows. If there's none, it's `out of reach`.
+  When your line ends with a time, a move whose "At best" is slower is marked `no title`.
 
 A computer rider works backward from the finish line to find its chance of making each time. It aims
 for the time that's most worth its risk, allowing for the riders still to come, and aims again at

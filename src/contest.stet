@@ -231,7 +231,7 @@ fn Contest.rival_run(edit self, edit view: View, rider: Rider, temper: Temper) -
 fn Contest.player_run(edit self, edit view: View) -> Run {
   // The odds that are rolled are those on the latest menu, for the move that was typed.
   claim before Run.ride(run, course, _, _) {
-    last screen.menu(shown, sled) returned menu
+    last screen.menu(shown, sled, _) returned menu
       and shown.course == course
       and sled == run
       and last say(menu) returned _
@@ -246,24 +246,25 @@ fn Contest.player_run(edit self, edit view: View) -> Run {
   claim before Run.ride(_, _, _, roll) { is_fresh_throw(roll) }
 
   // The player is shown the heat as it stands, just as a computer rider is.
-  claim before screen.menu(shown, run) { is_current(shown, run, old view) }
-  claim before Contest.ask<Move>(_, asked, _, _) { last screen.menu(asked, _) returned _ }
+  claim before screen.menu(shown, run, _) { is_current(shown, run, old view) }
+  claim before Contest.ask<Move>(_, asked, _, _) { last screen.menu(asked, _, _) returned _ }
   claim if succeeds { result.is_over() and is_current(view, result, old view) }
 
   // A later starter sees the hazards that they bid for, before they have to choose.
-  claim before screen.menu(_, _) {
+  claim before screen.menu(_, _, _) {
     old view.slot == 0 or any screen.map(course) returned map {
       course == old view.course and Console.print(map) called
     }
   }
 
   var run = Run.new()
-  announce(view, :you, view.outlook(run))
+  outlook = view.outlook(run)
+  announce(view, :you, outlook)
   if view.slot > 0 { Console.print(screen.map(view.course)) }
   while not run.is_over() {
     invariant is_current(view, run, old view)
 
-    say(screen.menu(view, run))
+    say(screen.menu(view, run, outlook?.deadline()))
     move = @ask(view, "Your move? (1 to 6, or such as \"face brake\")", commands.parse_move)
     Console.print(screen.story(run.ride(edit view.course, move, dice.throw(edit @rng))))
   }

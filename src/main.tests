@@ -71,7 +71,9 @@ test "requests and mistakes don't use up a move or change the dice" with scenari
     plain = run_command("--seed 1", input: "0\n" + "1\n".repeat(6)).stdout
     chatty =
       run_command("--seed 1", input: "0\nhelp\nmap\nstandings\n\n7\n" + "1\n".repeat(6)).stdout
-    expect chatty.contains("THE ROLL") and chatty.contains("THE TITLE")
+    expect chatty.contains("THE ROLL")
+      and chatty.contains("THE TITLE")
+      and chatty.contains("no title")
     expect chatty.count("Standings") == 2
     expect chatty.count("That isn't a choice") == 2
     expect chatty.cut_text("Against").1 == plain.cut_text("Against").1

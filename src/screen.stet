@@ -37,6 +37,8 @@ pub const rules = """
     is "sure" to make them champion, whatever the riders to come do, and the
     worst that keeps them "alive", if those riders do the right things. It
     supposes that they may crash or post any time. A shared title counts.
+    If your line ends with a time, a move that can't make it is marked
+    "no title". One marked "too slow" only can't take the lead in this heat.
   TYPE  A move's number or name (6, chute gather, cg), map, standings or quit.
   """
 
@@ -61,8 +63,9 @@ fn track_text(track: Track) -> Text {
   "{ground.name} {"|".repeat(track.ruts)}"
 }
 
-// The player's six choices on the next stretch.
-pub fn menu(view: View, run: Run) -> Text {
+// The player's six choices on the next stretch. `deadline` is the time that their title line ends
+// with.
+pub fn menu(view: View, run: Run, deadline: Int? = none) -> Text {
   best = time_to_beat(view.times)
   var rows: List<List<Text>> = [
     ["", "Move", "Ground", "Speed", "Time", "Crash", "", "Wobble", "At best"],
@@ -80,7 +83,11 @@ pub fn menu(view: View, run: Run) -> Text {
       crash_odds(attempt.risk),
       percent(odds.crash),
       percent(odds.wobble),
-      if best is some(time) and earliest >= time { "{earliest}s too slow" } else { "{earliest}s" },
+      if mark_for(earliest, best, deadline) is some(mark) {
+        "{earliest}s {mark.label}"
+      } else {
+        "{earliest}s"
+      },
     ])
   }
 
@@ -89,6 +96,17 @@ pub fn menu(view: View, run: Run) -> Text {
   target = if best is some(time) { "{time}s to beat" } else { "no time to beat yet" }
   "Stretch {run.at() + 1}: {site.title}{bend}. Speed {run.speed}, clock {run.clock()}s, {target}.\n"
     + columns(rows, [:left, :left, :left, :right, :right, :right, :right, :right])
+}
+
+table Mark | label: Str {
+  no_title | "no title"
+  too_slow | "too slow"
+}
+
+// The warning for a move that can't finish before `earliest`.
+fn mark_for(earliest: Int, best: Int?, deadline: Int?) -> Mark? {
+  if deadline is some(limit) and earliest > limit { return :no_title }
+  if best is some(time) and earliest >= time { :too_slow } else { none }
 }
 
 // On exposed ground the ground die makes no difference, so the odds are those of two dice.

@@ -36,6 +36,28 @@ test "the menu shows each move's odds, and marks those that can't win" {
     """
 }
 
+// The player is last down. Vesna crashed, Bruno posted 44s and Tephra 50s.
+fn mark_with(points: standings.Points, at_best: Int) -> Mark? {
+  race = title.Race { totals: [60, 40, 10, points], times: [none, 44, 50, none], slot: 3 }
+  mark_for(at_best, 44, race.outlook(35).deadline())
+}
+
+test mark_with {
+  58, 43 => none
+  58, 44 => :too_slow
+  58, 49 => :too_slow
+  58, 50 => :no_title
+  29, 50 => :too_slow
+  64, 50 => :too_slow
+}
+
+test "a move that could take the lead but not the title is marked too" {
+  view = View { course: scarred_slope(), times: [43, none, none, none], slot: 1 }
+  rows = menu(view, Run.new(), 41).lines()
+  expect rows[3].ends_with("44s no title") and rows[5].ends_with("41s")
+  expect rows[7].ends_with("42s no title")
+}
+
 fn line_for(sure: Need?, alive: Need?) -> Text { title_line(Outlook { sure, alive }) }
 
 test line_for {
@@ -111,6 +133,7 @@ test "the widest menu and map fit in 80 columns" {
   var view = View { course, times: [100, none, none, none], slot: 3 }, run = Run.new()
   while not run.is_over() {
     expect menu(view, run).lines().all(line => line.size <= 80)
+    expect menu(view, run, 40).lines().all(line => line.size <= 80)
     _ = run.ride(edit view.course, move, sure_roll)
     expect map(view.course).lines().all(line => line.size <= 80)
   }

@@ -26,6 +26,11 @@ pub type Need = time(Int) | finish | nothing
 // do. Each is none if no result that the rider can get is enough.
 pub data Outlook { sure: Need?, alive: Need? }
 
+// The time that the title line ends with, if it ends with one. Any slower time can't win the title.
+pub fn Outlook.deadline(self) -> Int? {
+  if @alive is some(:time(limit)) { limit } else { none }
+}
+
 // `quickest` is the best time that the rider can post.
 pub fn Race.outlook(self, quickest: Int) -> Outlook {
   Outlook { sure: @need(:sure, quickest), alive: @need(:alive, quickest) }

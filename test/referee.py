@@ -147,8 +147,9 @@ class Race:
         return {self.is_won(result, later) for later in itertools.product(near, repeat=3 - self.slot)}
 
 
-def check_title_line(line, time, is_champion):
-    """Checks the line's own words against how the contest came out."""
+def check_title_line(text, time, is_champion):
+    """Checks the very words of a run's title line and marks against how the contest came out."""
+    line = text.splitlines()[1]
     met = [
         kind for kind, limit, need in re.findall(r"(sure|alive) (?:with (\d+)s|(with any|even))", line)
         if need == "even" or (time is not None and (need or time <= int(limit)))
@@ -156,6 +157,10 @@ def check_title_line(line, time, is_champion):
     assert is_champion or "sure" not in met
     assert met or not is_champion
     tally[re.sub(r"\d+", "N", line)] += 1
+    for leg in player_legs(text):
+        if re.search(" ".join(leg.move) + " .* no title", leg.text):
+            assert not is_champion
+            tally["moves taken that were marked no title"] += 1
 
 
 def rival_legs(text):
@@ -183,7 +188,8 @@ def check_map_requests(slope, text):
         tally["maps asked for"] += 1
 
 
-def menu(slope, at, speed, clock, best):
+def menu(slope, at, speed, clock, best, race):
+    deadline = race and re.search(r"(\d+)s or less\.$", race.line)
     target = f"{best}s to beat" if best else "no time to beat yet"
     rows = [
         f"Stretch {at + 1}: {slope.site[at]}{', a bend' * slope.bend[at]}."
@@ -194,10 +200,13 @@ def menu(slope, at, speed, clock, best):
         new_speed, seconds, _ = slope.attempt(at, speed, line, pace)
         odds = slope.odds(at, speed, line, pace)
         crash = f"{odds['crash'] // 6}/36" if (at, line) in slope.ground else f"{odds['crash']}/216"
+        mark = "too slow" if best and clock + rest >= best else ""
+        if deadline and clock + rest > int(deadline[1]):
+            mark = "no title"
         rows.append(
             f"{number} {line} {pace} {slope.track(at, line)} {new_speed} {seconds}s {crash}"
             f" {odds['crash'] / 216:.1%} {odds['wobble'] / 216:.1%}"
-            f" {clock + rest}s {'too slow' if best and clock + rest >= best else ''}"
+            f" {clock + rest}s {mark}"
         )
     return words("\n".join(rows))
 
@@ -245,14 +254,14 @@ def check_best_play(slope, rider, slot, posted, at, speed, clock, aim, move):
     tally["choices checked for best play"] += 1
 
 
-def check_run(slope, rider, slot, text, posted, checks_best_play):
+def check_run(slope, rider, slot, text, posted, race, checks_best_play):
     """Returns the run's finishing time, or None for a crash, and how the results should put it."""
     speed, splits, best = 2, [], min(posted, default=None)
     legs = list(player_legs(text) if rider == "You" else rival_legs(text))
     for at, (told, move, odds, ground, danger, pair, result) in enumerate(legs):
         is_new_ground = (at, move[0]) not in slope.ground
         if rider == "You":
-            assert words(told).startswith(menu(slope, at, speed, sum(splits), best))
+            assert words(told).startswith(menu(slope, at, speed, sum(splits), best, race))
             assert ("The ground die is" in told) == is_new_ground
             check_map_requests(slope, told)
             assert move == MOVES[int(re.search(r"^> (\d)\nYou take", told, re.M)[1]) - 1]
@@ -321,7 +330,7 @@ def check_heat(heat, points, heats_left, checks_best_play):
         points[rider] -= int(bid)
         assert points[rider] == int(left)
 
-    slope, times, summaries, title_lines = Slope(heat), {}, {}, {}
+    slope, times, summaries = Slope(heat), {}, {}
     auction, *runs = heat.split("\n--- ")
     assert slope.map() in words(auction.split("Your bid?")[0])
     check_map_requests(slope, auction)
@@ -336,12 +345,11 @@ def check_heat(heat, points, heats_left, checks_best_play):
             posted = [times.get(other) for other, _, _ in bids[:slot]]
             race = Race([int(left) for _, _, left in bids], posted, min(slope.earliest(0, 2).values()))
             assert text.splitlines()[1] == race.line
-            title_lines[rider] = race.line
         assert text.count("Title:") == (race is not None)
         if rider == "You" and slot > 0:
             assert slope.map() in words(text.split("Stretch 1:")[0])
             tally["later starts by the player"] += 1
-        time, summaries[rider] = check_run(slope, rider, slot, text, times.values(), checks_best_play)
+        time, summaries[rider] = check_run(slope, rider, slot, text, times.values(), race, checks_best_play)
         if time:
             times[rider] = time
 
@@ -352,8 +360,9 @@ def check_heat(heat, points, heats_left, checks_best_play):
     results += [f"out {rider} {summary} +0" for rider, summary in summaries.items() if rider not in times]
     assert words("\n".join(results)) in words(runs[-1])
 
-    for rider, line in title_lines.items():
-        check_title_line(line, times.get(rider), points[rider] == max(points.values()))
+    if heats_left == 1:
+        for (rider, _, _), text in zip(bids, runs):
+            check_title_line(text, times.get(rider), points[rider] == max(points.values()))
 
     standings = re.findall(r"^(\d)\w\w +(\w+) +(\d+)$", heat.split("Standings")[1], re.M)
     assert {rider: int(total) for _, rider, total in standings} == points
@@ -395,6 +404,7 @@ assert tally["choices where only some moves could win"] > 1000
 assert tally["choices checked for best play"] > 1000
 assert tally["later starts by the player"] > 300 and tally["maps asked for"] > 300
 assert tally["bids by a rider who can't be caught"] > 20 and tally["bids to catch the leader"] > 100
+assert tally["moves taken that were marked no title"] > 50
 
 # A computer rider with points to spare uses the whole of their range.
 assert free_bids == {rider: set(bids) for rider, bids in BIDS.items()}
