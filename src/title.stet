@@ -9,6 +9,13 @@ pub type Totals = [Points; rider_count]
 // The last heat, as it stands for the rider in `slot`.
 pub data Race { totals: Totals, times: Times, slot: Slot }
 
+// The posted times once the rider has had their run. `own` is their time, or none for a crash.
+pub fn Race.times_with(self, own: Int?) -> Times {
+  var times = copy @times
+  times[@slot] = own
+  times
+}
+
 // Whether the rider is a champion if the heat ends with these times.
 pub fn Race.is_won(self, ending: Times) -> Bool {
   own = @totals[@slot] + scoring.points(ending, @slot)
@@ -21,6 +28,16 @@ pub fn Race.is_won(self, ending: Times) -> Bool {
 
 // The worst result that will do: a time or less, any finish, or even a crash.
 pub type Need = time(Int) | finish | nothing
+
+// A need of none is one that nothing meets.
+pub fn meets(own: Int?, need: Need?) -> Bool {
+  match need {
+    some(:time(limit)) => own is some(time) and time <= limit
+    some(:finish) => own is not none
+    some(:nothing) => true
+    none => false
+  }
+}
 
 // What the rider needs to be champion whatever those to come do, and for something that they could
 // do. Each is none if no result that the rider can get is enough.
@@ -49,10 +66,8 @@ fn Race.need(self, kind: Kind, quickest: Int) -> Need? {
   :time(time)
 }
 
-// `own` is the rider's time, or none for a crash.
 fn Race.is_enough(self, kind: Kind, own: Int?) -> Bool {
-  var times = copy @times
-  times[@slot] = own
+  times = @times_with(own)
   results = results_that_matter(times)
   match kind {
     :sure => not @can_end(times, @slot + 1, results, is_won: false)

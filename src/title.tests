@@ -49,15 +49,6 @@ fn is_champion(totals: Totals, ending: Times, slot: Slot) -> Bool {
   final.max() == final[slot]
 }
 
-fn is_met(need: Need?, own: Int?) -> Bool {
-  match need {
-    none => false
-    some(:time(limit)) => own is some(time) and time <= limit
-    some(:finish) => own is not none
-    some(:nothing) => true
-  }
-}
-
 test "an outlook matches a count of the endings" (totals: [Total; 4], posted: [Posted?; 3]) {
   slot = each(0..4)
   race = Race {
@@ -83,7 +74,7 @@ test "an outlook matches a count of the endings" (totals: [Total; 4], posted: [P
     }
 
     titles = endings.count(ending => is_champion(race.totals, ending, slot))
-    expect is_met(outlook.sure, own) == (titles == endings.size)
-    expect is_met(outlook.alive, own) == (titles > 0)
+    expect meets(own, outlook.sure) == (titles == endings.size)
+    expect meets(own, outlook.alive) == (titles > 0)
   }
 }
