@@ -1,7 +1,7 @@
 // Values that several modules' tests share.
 import random
 import ./dice { Roll }
-import ./runs { Run, all_moves }
+import ./runs { Move, Run, all_moves }
 import ./slope { Site, Slope }
 
 pub const sure_roll = Roll { ground: 1, first: 6, second: 6 }
@@ -22,4 +22,25 @@ pub fn ridden_slope(seed: Int) -> Slope {
   }
 
   course
+}
+
+// A rider at speed 5 with 31s on the clock, and Black Dunes and Glass Gully to go. Those two chutes
+// are ash and rubble, with one rut each, and their other lines are unseen.
+pub fn dunes_run() -> (Slope, Run) {
+  var course = Slope.new([
+    Site.ember_elbow,
+    :pumice_flat,
+    :long_scoria,
+    :ash_apron,
+    :black_dunes,
+    :glass_gully,
+  ])
+  course.cut(4, :chute, :ash)
+  course.cut(5, :chute, :rubble)
+  var run = Run.new()
+  for _ in 0..4 {
+    _ = run.ride(edit course, Move { line: :chute, pace: :gather }, sure_roll)
+  }
+
+  (course, run)
 }

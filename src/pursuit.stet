@@ -1,0 +1,74 @@
+// What the best riding adds to a computer rider's chance of the title, from anywhere on a slope.
+//
+// A gain is how much a finish adds to the chance that a crash would leave. Gains are added up over
+// all the rolls that could come up on the stretches that are left, so they're exact. They're all 0
+// once the title is certain or lost.
+import ./chances { Chances, slowest_time }
+import ./dice { Odds }
+import ./forecast { Forecast }
+import ./runs { Attempt, Speed, all_moves, slowest_split, top_speed, wobble_seconds }
+import ./slope { Slope, StretchIndex, stretch_count }
+
+pub type Pursuit { forecast: Forecast, gains: List<Int> }
+
+// `best` is the time to beat. A rider has to choose a move that can beat it while there is one, so
+// the other moves are left out, and a slow start that would force a dash is worth only that dash.
+pub fn Pursuit.new(
+  course: Slope,
+  chances: Chances,
+  best: Int?,
+  take forecast: Forecast,
+) -> Pursuit {
+  gains = List.filled(stretch_count * top_speed * (slowest_time + 1), 0)
+  var pursuit = Pursuit { forecast, gains }
+  for at in reverse 0..stretch_count {
+    for speed in 1..=top_speed {
+      for move in all_moves {
+        attempt = runs.attempt(course, at, speed, move)
+        odds = attempt.risk.odds()
+        for clock in 0..=at * slowest_split {
+          if best is some(time) and gives_up(chances, at, speed, attempt, odds, time - 1 - clock) {
+            continue
+          }
+
+          gain = pursuit.gain_with(at, attempt, odds, clock)
+          index = index_of(at, speed, clock)
+          pursuit.gains[index] = max(pursuit.gains[index], gain)
+        }
+      }
+    }
+  }
+
+  pursuit
+}
+
+// Whether this attempt can't finish within `seconds`, though another could.
+fn gives_up(
+  chances: Chances,
+  at: StretchIndex,
+  speed: Speed,
+  attempt: Attempt,
+  odds: Odds,
+  seconds: Int,
+) -> Bool {
+  chances.ways_with(at, attempt, odds, seconds) == 0 and chances.within(at, speed, seconds) > 0.0
+}
+
+// The gain from beginning with this attempt, with `clock` seconds gone.
+pub fn Pursuit.gain_with(self, at: StretchIndex, attempt: Attempt, odds: Odds, clock: Int) -> Int {
+  later = clock + attempt.seconds
+  odds.clean * @gain_from(at + 1, attempt.speed, later)
+    + odds.wobble * @gain_from(at + 1, attempt.speed, later + wobble_seconds)
+}
+
+pub fn Pursuit.gain_of_finish(self, time: Int) -> Int {
+  @forecast.after_time[time] - @forecast.after_crash
+}
+
+fn Pursuit.gain_from(self, at: Int, speed: Speed, clock: Int) -> Int {
+  if at == stretch_count { @gain_of_finish(clock) } else { @gains[index_of(at, speed, clock)] }
+}
+
+fn index_of(at: Int, speed: Speed, clock: Int) -> Int {
+  (at * top_speed + speed - 1) * (slowest_time + 1) + clock
+}

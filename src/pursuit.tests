@@ -1,0 +1,72 @@
+import ./forecast { Chance }
+import ./runs { Move }
+import ./samples { dunes_run, ridden_slope }
+
+// A rider whose title only needs a finish.
+fn any_finish() -> Forecast {
+  Forecast { after_crash: 0, after_time: List.filled(slowest_time + 1, 1000) }
+}
+
+fn percent_at_the_dunes(best: Int?, line: slope.Line) -> Text {
+  (course, run) = dunes_run()
+  pursuit = Pursuit.new(course, Chances.new(course), best, any_finish())
+  attempt = runs.attempt(course, 4, run.speed, Move { line, pace: :brake })
+  gain = pursuit.gain_with(4, attempt, attempt.risk.odds(), run.clock())
+  (F64(gain) / F64(216 * 216 * 10)).to_fixed(0)
+}
+
+test percent_at_the_dunes {
+  49, :chute => "82"
+  49, :rim   => "60"
+  none, :rim => "94"
+}
+
+fn plain_earliest(course: Slope, at: Int, speed: Speed, move: Move) -> Int {
+  attempt = runs.attempt(course, at, speed, move)
+  if at == 5 { return attempt.seconds }
+  rest = all_moves.map(next => plain_earliest(course, at + 1, attempt.speed, next)).sorted()
+  attempt.seconds + rest[0]
+}
+
+// Searches forward through every move that's allowed and every outcome, and counts crashes too.
+fn plain_chance(
+  course: Slope,
+  forecast: Forecast,
+  best: Int,
+  at: Int,
+  speed: Speed,
+  clock: Int,
+) -> Int {
+  if at == 6 { return forecast.after_time[clock] }
+
+  winning = all_moves.filter(move => clock + plain_earliest(course, at, speed, move) < best)
+  var most = 0
+  for move in all_moves.filter(move => winning.is_empty() or winning.has(move)) {
+    attempt = runs.attempt(course, at, speed, move)
+    odds = attempt.risk.odds()
+    clean = plain_chance(course, forecast, best, at + 1, attempt.speed, clock + attempt.seconds)
+    wobble =
+      plain_chance(course, forecast, best, at + 1, attempt.speed, clock + attempt.seconds + 2)
+    crash = forecast.after_crash * Int(216).pow(5 - at)
+    most = max(most, odds.clean * clean + odds.wobble * wobble + odds.crash * crash)
+  }
+
+  most
+}
+
+type Time = Int where 40 <= it <= 75
+
+test "the last three stretches match a plain search" (
+  seed: Int,
+  speed: Speed,
+  best: Time,
+  sure: Time,
+) {
+  course = ridden_slope(seed)
+  after_time: List<Chance> =
+    List.filled_by(slowest_time + 1, time => if time <= sure { 1000 } else { 400 })
+  forecast = Forecast { after_crash: 100, after_time }
+  pursuit = Pursuit.new(course, Chances.new(course), best, forecast)
+  expect pursuit.gain_from(3, speed, 25) + 100 * Int(216).pow(3)
+    == plain_chance(course, forecast, best, 3, speed, 25)
+}
