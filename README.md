@@ -53,6 +53,16 @@ for the time that's most worth its risk, allowing for the riders still to come, 
 every stretch. While it can still beat the best time, it only aims at times that do. Its run is
 printed with each aim, and a `?` there marks ground that it chose without having seen it.
 
+In the last heat it takes the move with the greatest chance of the title, and its aim is the time
+that does most for the title, or `any` if any finish will do. While any move could beat the best
+time it still chooses one that could, and its chances allow for that on later stretches too. Between
+moves that are level for the title, or once that's certain or lost, it chooses as in any other heat.
+
+The last rider down uses exact chances. An earlier one supposes that **each rider still to come is
+as likely to crash as to post each of nine times:** the quickest that the slope, as it's known now,
+gives a 10%, 20% and so on to 90% chance of making. If no time has such a chance, that's another
+crash. It still gives a result that's alive at least 0.1%, and one that isn't sure at most 99.9%.
+
 ## What's proved
 These hold for every slope, roll and choice. Each says where its proof stops.
 - **The odds.** The odds of a crash, a wobble and a clean stretch are exactly the shares of the 216

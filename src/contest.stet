@@ -3,7 +3,7 @@ import io
 import random
 import ./commands
 import ./dice { Roll }
-import ./rivals { Temper, View }
+import ./rivals { Aim, Temper, View }
 import ./runs { Leg, Move, Run }
 import ./scoring { Slot, Times, rider_count }
 import ./screen
@@ -214,7 +214,7 @@ fn Contest.rival_run(edit self, edit view: View, rider: Rider, temper: Temper) -
 
   claim result.is_over() and is_current(view, result, old view)
 
-  var run = Run.new(), legs = List<(Int, Leg)>()
+  var run = Run.new(), legs = List<(Aim, Leg)>()
   announce(view, rider, view.outlook(run))
   while not run.is_over() {
     invariant is_current(view, run, old view)

@@ -1,6 +1,8 @@
 // How computer riders bid and ride.
 import random
 import ./chances { Chances, slowest_time }
+import ./forecast { Forecast }
+import ./pursuit { Pursuit }
 import ./reach { can_beat, is_beatable }
 import ./runs { Move, Run }
 import ./scoring { Slot, Times, prize_for, rider_count, time_to_beat }
@@ -76,8 +78,10 @@ pub fn View.outlook(self, run: Run) -> Outlook? {
   (try @race()).outlook(reach.earliest_of_all(@course, run))
 }
 
-// `aim` is the finishing time that the rider is trying for.
-pub data Decision { move: Move, aim: Int }
+// The finishing time that the rider is trying for. Only a rider for the title settles for any.
+pub type Aim = time(Int) | any_finish
+
+pub data Decision { move: Move, aim: Aim }
 
 pub fn decide(view: View, run: Run, temper: Temper) -> Decision uses nothing {
   require not run.is_over()
@@ -92,26 +96,68 @@ pub fn decide(view: View, run: Run, temper: Temper) -> Decision uses nothing {
     }
   }
 
-  // The move can make the aim, which takes the lead if anything can.
-  claim can_beat(view.course, run, result.move, result.aim + 1)
-  claim if time_to_beat(view.times) is some(best) {
-    if is_beatable(view.course, run, best) { result.aim < best }
+  // The move can make the aim, which before the last heat takes the lead if anything can.
+  claim if result.aim is :time(aim) { can_beat(view.course, run, result.move, aim + 1) }
+  claim if view.totals is none and time_to_beat(view.times) is some(best) {
+    if is_beatable(view.course, run, best) { result.aim is :time(aim) and aim < best }
   }
 
   chances = Chances.new(view.course)
+  outlook = view.outlook(run)
+  pursuit = pursue_title(view, outlook, chances)
   latest = latest_aim(view, run)
-  moves = reach.moves_that_can_beat(view.course, run, latest + 1)
+  cutoff = if outlook?.deadline() is some(deadline) { min(latest, deadline) } else { latest }
+  moves = reach.moves_that_can_beat(view.course, run, cutoff + 1)
   prove not moves.is_empty()  // So the panic below can't happen.
   move = moves.max_by(candidate => {
     prospect = weigh(view, run, temper, chances, candidate, latest)
-    (prospect.aim_value, prospect.overall_value)
+    (title_gain(view, run, pursuit, candidate), prospect.aim_value, prospect.overall_value)
   }) else panic("an aim is always within reach")
 
   proof reach.slower_is_easier_to_beat(view.course, run, move, latest + 1)
-  Decision { move, aim: weigh(view, run, temper, chances, move, latest).aim }
+  aim = title_aim(view, run, pursuit, chances, move)
+    else :time(weigh(view, run, temper, chances, move, latest).aim)
+  Decision { move, aim }
 }
 
-// While the lead is within reach, a rider only aims at times that take it.
+// This is none before the last heat.
+fn pursue_title(view: View, outlook: Outlook?, chances: Chances) -> Pursuit? {
+  forecast = Forecast.new(try view.race(), try outlook, chances)
+  Pursuit.new(view.course, chances, time_to_beat(view.times), forecast)
+}
+
+// Before the last heat, every move is level for the title.
+fn title_gain(view: View, run: Run, pursuit: Pursuit?, move: Move) -> Int {
+  require not run.is_over()
+
+  attempt = runs.attempt(view.course, run.at(), run.speed, move)
+  pursuit?.gain_with(run.at(), attempt, attempt.risk.odds(), run.clock()) else 0
+}
+
+// The time whose gain for the title is most worth its risk after this move, and of equal ones the
+// easiest. It's none if no finish gains anything, as when the title is certain or lost.
+fn title_aim(view: View, run: Run, pursuit: Pursuit?, chances: Chances, move: Move) -> Aim? {
+  require not run.is_over()
+  claim if pursuit is none { result is none }
+  claim if result is some(:time(aim)) { can_beat(view.course, run, move, aim + 1) }
+
+  gains = try pursuit
+  attempt = runs.attempt(view.course, run.at(), run.speed, move)
+  odds = attempt.risk.odds()
+  var aim: Aim? = none, most = 0
+  for time in reverse reach.earliest_finish(view.course, run, move)..slowest_time + 1 {
+    value =
+      chances.ways_with(run.at(), attempt, odds, time - run.clock()) * gains.gain_of_finish(time)
+    if value > most {
+      aim = if time == slowest_time { :any_finish } else { :time(time) }
+      most = value
+    }
+  }
+
+  aim
+}
+
+// While the lead is within reach, a rider only weighs the moves and the times that could take it.
 fn latest_aim(view: View, run: Run) -> Int {
   require not run.is_over()
   claim is_beatable(view.course, run, result + 1)

@@ -1,6 +1,7 @@
-import ./dice
+import arrays
+import ./dice { Roll }
 import ./runs { all_moves }
-import ./samples { ridden_slope, sample_slope, sure_roll }
+import ./samples { dunes_run, ridden_slope, sample_slope, sure_roll }
 import ./standings { Standings }
 
 // Rides with perfect luck, and returns the time and the chance of getting down with those moves.
@@ -137,6 +138,97 @@ test "no rider takes a risk that buys nothing" (seed: Int, tempers: [Temper; 4])
 
       view.times[slot] = run.finishing_time()
     }
+  }
+}
+
+// With these points, the last rider down takes the title with any finish, and not with a crash.
+const needs_a_finish: Totals = [0, 0, 50, 49]
+
+fn brake_on(line: slope.Line, aim: Aim) -> Decision {
+  Decision { move: Move { line, pace: :brake }, aim }
+}
+
+// The last rider down is at the top of Glass Gully, at speed 5 with 43s on the clock.
+fn at_the_gully(times: Times, totals: Totals?, temper: Temper) -> Decision {
+  (dunes, start) = dunes_run()
+  var course = dunes, run = start
+  _ = run.ride(
+    edit course,
+    Move { line: :face, pace: :gather },
+    Roll { ground: 1, first: 1, second: 2 },
+  )
+  expect run.clock() == 43 and run.speed == 5
+  decide(View { course, times, slot: 3, totals }, run, temper)
+}
+
+test "a rider who only needs a finish takes the safest move that could beat the best time" {
+  temper = each(Temper.all)
+  expect at_the_gully([54, none, none, none], needs_a_finish, temper) == brake_on(:rim, :any_finish)
+  expect at_the_gully([49, none, none, none], needs_a_finish, temper)
+    == brake_on(:chute, :any_finish)
+}
+
+test "a rider aims at the time that the title needs, though it doesn't take the lead" {
+  expect at_the_gully([46, 49, none, none], [0, 0, 50, 40], each(Temper.all))
+    == brake_on(:chute, :time(48))
+}
+
+test "a rider doesn't dawdle into a forced dash" {
+  temper = each(Temper.all)
+  (course, run) = dunes_run()
+  view = View { course, times: [none; 4], slot: 3, totals: needs_a_finish }
+  expect decide(view, run, temper) == brake_on(:rim, :any_finish)
+  expect decide(View { ..view, times: [49, none, none, none] }, run, temper)
+    == brake_on(:chute, :any_finish)
+}
+
+test "a rider whose title is certain or lost rides as in any other heat" (
+  seed: Int,
+  best: Best,
+  temper: Temper,
+) {
+  slot = each(1..4)
+  var totals: Totals = [50; 4]
+  totals[slot] = each(19, 80)
+  var view = View { course: ridden_slope(seed), times: [best, none, none, none], slot }
+  var run = Run.new(), rng = random.stream(seed, 1)
+  while not run.is_over() {
+    decision = decide(view, run, temper)
+    expect decide(View { ..view, totals }, run, temper) == decision
+    _ = run.ride(edit view.course, decision.move, dice.throw(edit rng))
+  }
+}
+
+test "a rider whose title is lost on the way goes back to their usual aim" {
+  // The title needs 45s, and Glass Gully takes at least 4.
+  (times, temper) = ([46, 52, none, none], each(Temper.all))
+  expect at_the_gully(times, [0, 0, 50, 20], temper) == at_the_gully(times, none, temper)
+}
+
+type Total = Int where 0 <= it <= 40
+
+test "in a last heat, a rider keeps any hope of the title and of the best time" (
+  seed: Int,
+  points: [Total; 4],
+  temper: Temper,
+) {
+  var rng = random.new(seed)
+  totals = arrays.map(points, total => Points(total))
+  var view = View { course: slope.draw(edit rng), times: [none; 4], slot: 0, totals }
+  for slot in 0..4 {
+    view.slot = slot
+    var run = Run.new()
+    alive = view.outlook(run)?.alive
+    while not run.is_over() {
+      move = decide(view, run, temper).move
+      quickest = reach.earliest_of_all(view.course, run)
+      chosen = reach.earliest_finish(view.course, run, move)
+      expect title.meets(chosen, alive) == title.meets(quickest, alive)
+      if time_to_beat(view.times) is some(best) { expect (chosen < best) == (quickest < best) }
+      _ = run.ride(edit view.course, move, dice.throw(edit rng))
+    }
+
+    view.times[slot] = run.finishing_time()
   }
 }
 

@@ -2,7 +2,7 @@
 import unicode
 import ./dice { Ground, Risk, roll_count }
 import ./reach
-import ./rivals { View }
+import ./rivals { Aim, View }
 import ./runs { Leg, Run, all_moves, wobble_seconds }
 import ./scoring { time_to_beat }
 import ./slope { Line, Slope, Track, stretch_count }
@@ -39,6 +39,10 @@ pub const rules = """
     supposes that they may crash or post any time. A shared title counts.
     If your line ends with a time, a move that can't make it is marked
     "no title". One marked "too slow" only can't take the lead in this heat.
+  THE RIVALS  In the last heat they ride for the title, but never give up a
+    chance of the best time. They suppose that a rider to come is as likely to
+    crash as to post each of nine times: those that the slope gives a 10%, 20%
+    and so on to 90% chance of making. An Aim of "any" means any finish.
   TYPE  A move's number or name (6, chute gather, cg), map, standings or quit.
   """
 
@@ -190,12 +194,15 @@ fn need_text(need: Need) -> Text {
 }
 
 // A computer rider's run, with the time that they were aiming for on each stretch.
-pub fn rival_legs(course: Slope, legs: [(Int, Leg)]) -> Text {
+pub fn rival_legs(course: Slope, legs: [(Aim, Leg)]) -> Text {
   var rows: List<List<Text>> = [["Stretch", "Aim", "Move", "Ground", "Crash", "Danger", "Roll", ""]]
   for (aim, leg) in legs {
     rows.push([
       course.site(leg.at).title,
-      "{aim}s",
+      match aim {
+        :time(time) => "{time}s"
+        :any_finish => "any"
+      },
       "{leg.move.line.name} {leg.move.pace.name}",
       if leg.attempt.risk.ground is none { "? {leg.ground.name}" } else { leg.ground.name },
       crash_odds(leg.attempt.risk),

@@ -25,8 +25,9 @@ BIDS = {"Vesna": range(2, 7), "Bruno": range(3, 9), "Tephra": range(0, 6)}
 GLORY = {"Vesna": 5, "Bruno": 30, "Tephra": 0}
 TIMES = range(6 * 27 + 1)  # No stretch takes more than 27 seconds.
 
-# Working out a rival's best play is slow, so it's only done in the first contests.
-CONTESTS, CONTESTS_WITH_BEST_PLAY = 300, 20
+# Working out a rival's best play is slow, so it's only done in the first contests, and in the last
+# heat of some more.
+CONTESTS, CONTESTS_WITH_BEST_PLAY, LAST_HEATS_WITH_BEST_PLAY = 300, 20, 80
 
 # `odds` has the crash odds that were printed for each move.
 Leg = collections.namedtuple("Leg", "text move odds ground danger pair result")
@@ -146,6 +147,46 @@ class Race:
         near = {None} | {time + step for time in known for step in range(-3, 4)}
         return {self.is_won(result, later) for later in itertools.product(near, repeat=3 - self.slot)}
 
+    def estimate(self, guesses):
+        """Returns a function from a result to the rider's own idea of their chance, in thousandths."""
+        marks, known = [time for time in self.posted + guesses if time is not None], {}
+
+        def chance(result):
+            verdicts = self.verdicts(result)
+            if len(verdicts) == 1:
+                return 1000 * (True in verdicts)
+            key = result and tuple((result > mark) - (result < mark) for mark in marks)
+            if key not in known:
+                wins = [self.is_won(result, later) for later in itertools.product(guesses, repeat=3 - self.slot)]
+                known[key] = min(max(1000 * sum(wins) // len(wins), 1), 999)
+            return known[key]
+
+        return functools.cache(chance)
+
+
+def title_chances(slope, title_chance, best, at, speed, clock):
+    """Returns the chance of the title after each move that's allowed, over a common denominator."""
+    earliest = functools.cache(slope.earliest)
+
+    @functools.cache
+    def by_move(at, speed, clock):
+        winning = [move for move, rest in earliest(at, speed).items() if best and clock + rest < best]
+        chances = {}
+        for move in winning or MOVES:
+            new_speed, seconds, _ = slope.attempt(at, speed, *move)
+            odds = slope.odds(at, speed, *move)
+            chances[move] = (
+                odds["clean"] * onward(at + 1, new_speed, clock + seconds)
+                + odds["wobble"] * onward(at + 1, new_speed, clock + seconds + 2)
+                + odds["crash"] * title_chance(None) * 216 ** (5 - at)
+            )
+        return chances
+
+    def onward(at, speed, clock):
+        return title_chance(clock) if at == 6 else max(by_move(at, speed, clock).values())
+
+    return by_move(at, speed, clock)
+
 
 def check_title_line(text, time, is_champion):
     """Checks the very words of a run's title line and marks against how the contest came out."""
@@ -164,7 +205,7 @@ def check_title_line(text, time, is_champion):
 
 
 def rival_legs(text):
-    pattern = r"^(.* \d+s +(\w+) (\w+) +(?:\? )?(\w+) +(\d+/\d+) +(-?\d+) +(\d)\+(\d) *(\w*))$"
+    pattern = r"^(.* (?:\d+s|any) +(\w+) (\w+) +(?:\? )?(\w+) +(\d+/\d+) +(-?\d+) +(\d)\+(\d) *(\w*))$"
     for row, line, pace, ground, odds, danger, a, b, result in re.findall(pattern, text, re.M):
         move, pair = (line, pace), (int(a), int(b))
         yield Leg(row, move, {move: odds}, ground, int(danger), pair, result.lower() or "clean")
@@ -219,7 +260,7 @@ def verdict(time, best):
     return f"into the lead by {best - time}s!" if time < best else f"{time - best}s off the lead."
 
 
-def check_best_play(slope, rider, slot, posted, at, speed, clock, aim, move):
+def check_best_play(slope, rider, slot, posted, race, at, speed, clock, aim, move):
     """Checks a rival's aim and move, from nothing but what had been printed before the choice."""
     ways, followers = slope.ways(), 3 - slot
 
@@ -244,12 +285,31 @@ def check_best_play(slope, rider, slot, posted, at, speed, clock, aim, move):
 
     possible = [time for time in TIMES[clock:] if chance(at, speed, time - clock) > 0]
     aims = [time for time in possible if all(time < other for other in posted)] or possible
-    values = {m: max(value(m, time) for time in aims) for m in MOVES}
+    moves, title_aims = MOVES, {}
+
+    # In the last heat the title comes first, and the usual rule only chooses among level moves.
+    if race:
+        guesses = [next((t for t in TIMES if chance(0, 2, t) >= tenths / 10), None) for tenths in range(1, 10)]
+        title_chance = race.estimate([None, *guesses])
+        chances = title_chances(slope, title_chance, min(posted, default=None), at, speed, clock)
+        moves = [m for m in chances if chances[m] == max(chances.values())]
+        assert move in moves
+        title_aims = {
+            t: ways[at, speed][move][t - clock] * (title_chance(t) - title_chance(None)) for t in possible
+        }
+
+    values = {m: max(value(m, time) for time in aims) for m in moves}
     most = max(values.values())
-    assert aim in aims and math.isclose(value(move, aim), most)
+    assert math.isclose(values[move], most)
+    if any(title_aims.values()):
+        wanted = max(title_aims, key=lambda time: (title_aims[time], time))
+        assert aim == ("any" if wanted == TIMES[-1] else wanted)
+        tally["choices for the title by the last rider" if slot == 3 else "choices for the title by others"] += 1
+    else:
+        assert aim in aims and math.isclose(value(move, aim), most)
 
     # Of moves that are level on their aims, the rider takes the one that's worth most overall.
-    level = [m for m in MOVES if math.isclose(values[m], most)]
+    level = [m for m in moves if math.isclose(values[m], most)]
     assert math.isclose(overall_value(move), max(map(overall_value, level)))
     tally["choices checked for best play"] += 1
 
@@ -268,14 +328,19 @@ def check_run(slope, rider, slot, text, posted, race, checks_best_play):
         else:
             assert told.startswith(slope.site[at]) and ("?" in told) == is_new_ground
             if checks_best_play:
-                aim = int(re.search(r"(\d+)s", told)[1])
-                check_best_play(slope, rider, slot, posted, at, speed, sum(splits), aim, move)
+                shown = re.search(r" (?:(\d+)s|any) ", told)[1]
+                aim = int(shown) if shown else "any"
+                check_best_play(slope, rider, slot, posted, race, at, speed, sum(splits), aim, move)
         for offered, shown in odds.items():
             assert Fraction(shown) == Fraction(slope.odds(at, speed, *offered)["crash"], 216)
         if rider != "You" and best is not None:
             winning = [m for m, time in slope.earliest(at, speed).items() if sum(splits) + time < best]
             assert move in winning or not winning
             tally["choices where only some moves could win"] += 0 < len(winning) < 6
+        if rider != "You" and race:
+            hopeful = [m for m, time in slope.earliest(at, speed).items() if any(race.verdicts(sum(splits) + time))]
+            assert move in hopeful or not hopeful
+            tally["choices where only some moves kept a title hope"] += 0 < len(hopeful) < 6
 
         chance = float(Fraction(odds[move]))
         tally["expected crashes"] += chance
@@ -387,7 +452,9 @@ def check_contest(seed):
     heats = output.split("=== Heat")[1:]
     assert len(heats) == 4
     for played, heat in enumerate(heats):
-        check_heat(heat, points, len(heats) - played, seed < CONTESTS_WITH_BEST_PLAY)
+        heats_left = len(heats) - played
+        checked = LAST_HEATS_WITH_BEST_PLAY if heats_left == 1 else CONTESTS_WITH_BEST_PLAY
+        check_heat(heat, points, heats_left, seed < checked)
     for rider, total in points.items():
         assert (rider in output.splitlines()[-1]) == (total == max(points.values()))
 
@@ -405,6 +472,8 @@ assert tally["choices checked for best play"] > 1000
 assert tally["later starts by the player"] > 300 and tally["maps asked for"] > 300
 assert tally["bids by a rider who can't be caught"] > 20 and tally["bids to catch the leader"] > 100
 assert tally["moves taken that were marked no title"] > 50
+assert tally["choices where only some moves kept a title hope"] > 100
+assert tally["choices for the title by the last rider"] > 100 and tally["choices for the title by others"] > 100
 
 # A computer rider with points to spare uses the whole of their range.
 assert free_bids == {rider: set(bids) for rider, bids in BIDS.items()}
