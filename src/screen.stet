@@ -35,10 +35,10 @@ pub const rules = """
     Whoever has the most points after the last heat is the champion.
   THE TITLE  In the last heat, a title line gives each rider's worst result that
     is "sure" to make them champion, whatever the riders to come do, and the
-    worst that keeps them "alive", if those riders do the right things. It
-    supposes that they may crash or post any time. A shared title counts.
+    worst that's "alive", which does so for something that those could do.
+    They may crash or post any time at all, and a shared title counts.
     If your line ends with a time, a move that can't make it is marked
-    "no title". One marked "too slow" only can't take the lead in this heat.
+    "no title", in place of the "too slow" of one that can't take the lead.
   THE RIVALS  In the last heat they ride for the title, but never give up a
     chance of the best time. They suppose that a rider to come is as likely to
     crash as to post each of nine times: those that the slope gives a 10%, 20%
