@@ -9,7 +9,7 @@ import ./scoring { Slot, Times, rider_count }
 import ./screen
 import ./slope { Slope }
 import ./standings { Bids, HeatsLeft, Points, Rider, Standings }
-import ./title { Outlook }
+import ./title { Outlook, Race }
 
 type Contest { rng: random.Rng, input: io.Reader, standings: Standings }
 
@@ -67,6 +67,24 @@ fn Contest.play_heat(edit self, heats_left: HeatsLeft) {
       and order.get(view.slot) == rider
   }
 
+  // In the last heat, and in no other, they're told everyone's points after the bids.
+  claim before Contest.take_turn(playing, view, _) {
+    last Contest.auction returned order
+      and view.totals == if heats_left == 1 { playing.standings.in_order(order) } else { none }
+  }
+
+  // The champion that a title line speaks of is the one who ranks first when the heat is over.
+  claim if succeeds {
+    last Contest.auction returned order
+      and last screen.results(view, _, _) returned _
+      and if view.totals is some(totals) {
+        every slot, rider in order {
+          is_first(@standings, rider)
+            == title.is_champion(Race { totals, times: view.times, slot }, view.times)
+        }
+      }
+  }
+
   claim if succeeds { Contest.take_turn.calls.size == rider_count }
 
   // In a heat a rider pays their bid once, and is given the prize for their own time once.
@@ -97,7 +115,18 @@ fn Contest.play_heat(edit self, heats_left: HeatsLeft) {
   }
 
   @standings.award_heat(order, view.times)
+  prove if view.totals is some(totals) {
+    every slot: Slot {
+      @standings.points(order[slot]) == totals[slot] + scoring.points(view.times, slot)
+    }
+  }
+
+  prove every rider: Rider { order.has(rider) }
   say(screen.results(view, order, finished))
+}
+
+spec fn is_first(table: Standings, rider: Rider) -> Bool {
+  every other: Rider { table.points(other) <= table.points(rider) }
 }
 
 // Whether this is the slope that the latest rider left, or the fresh one if nobody has started.
@@ -213,6 +242,9 @@ fn Contest.rival_run(edit self, edit view: View, rider: Rider, temper: Temper) -
   }
 
   claim result.is_over() and is_current(view, result, old view)
+  claim last announce(_, who, outlook) returned _
+    and who == rider
+    and rivals.is_outlook_of(old view, Run.new(), outlook)
 
   var run = Run.new(), legs = List<(Aim, Leg)>()
   announce(view, rider, view.outlook(run))
@@ -250,6 +282,13 @@ fn Contest.player_run(edit self, edit view: View) -> Run {
   claim before Contest.ask<Move>(_, asked, _, _) { last screen.menu(asked, _, _) returned _ }
   claim if succeeds { result.is_over() and is_current(view, result, old view) }
 
+  // The title line is for the heat as it stood at the top, and every menu is marked from that line.
+  claim before screen.menu(_, _, deadline) {
+    last announce(_, _, outlook) returned _
+      and rivals.is_outlook_of(old view, Run.new(), outlook)
+      and deadline == outlook?.deadline()
+  }
+
   // A later starter sees the hazards that they bid for, before they have to choose.
   claim before screen.menu(_, _, _) {
     old view.slot == 0 or any screen.map(course) returned map {
@@ -274,17 +313,24 @@ fn Contest.player_run(edit self, edit view: View) -> Run {
 }
 
 fn announce(view: View, rider: Rider, outlook: Outlook?) {
+  claim if outlook is some(needs) {
+    last screen.title_line(needs) returned line and Console.print(line) called
+  }
+
   say(screen.start_line(view, rider))
   if outlook is some(needs) { Console.print(screen.title_line(needs)) }
 }
 
 // Whether the view and the run are as the latest ride left them, for a rider who began with a new
-// run and the view `start`. A run doesn't change the slot or the posted times.
+// run and the view `start`. A run doesn't change the slot, the posted times or the points.
 spec fn is_current(view: View, run: Run, start: View) -> Bool {
   is_at_top = Run.ride never called and run == Run.new() and view.course == start.course
   is_under_way =
     last Run.ride(sled, course, _, _) returned _ and sled == run and course == view.course
-  (is_at_top or is_under_way) and view.slot == start.slot and view.times == start.times
+  (is_at_top or is_under_way)
+    and view.slot == start.slot
+    and view.times == start.times
+    and view.totals == start.totals
 }
 
 // Whether this is the latest throw, just as the dice fell, with one throw for each stretch.

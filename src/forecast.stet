@@ -2,7 +2,7 @@
 import ./chances { Chances, slowest_time }
 import ./runs { start_speed }
 import ./scoring { Times, rider_count }
-import ./title { Outlook, Race, meets }
+import ./title { Outlook, Race, meets, with_result }
 
 // A chance of the title, in thousandths. There are ten guesses for each of up to three riders to
 // come, so these are exact, and rounding never parts two moves that are level.
@@ -44,7 +44,7 @@ fn guessed_results(chances: Chances) -> List<Int?> {
 }
 
 fn estimate_for(race: Race, own: Int?, guesses: [Int?]) -> Int {
-  share_won(race, race.times_with(own), race.slot + 1, guesses)
+  share_won(race, with_result(race.times, race.slot, own), race.slot + 1, guesses)
 }
 
 // The thousandths of the guessed endings that win the title, for the riders from slot `next` on.
@@ -53,13 +53,8 @@ fn share_won(race: Race, times: Times, next: Int, guesses: [Int?]) -> Int {
     return if race.is_won(times) { certain } else { 0 }
   }
 
-  var ending = copy times, total = 0
-  for guess in guesses {
-    ending[next] = guess
-    total += share_won(race, ending, next + 1, guesses)
-  }
-
-  total / guesses.size
+  guesses.sum(guess => share_won(race, with_result(times, next, guess), next + 1, guesses))
+    / guesses.size
 }
 
 // The guesses leave out much that could happen. So a result that's alive always counts for

@@ -1,4 +1,5 @@
 // The finishing times that are still within a rider's reach, given perfect luck.
+import ./chances { slowest_time }
 import ./runs { Move, Run, Speed, all_moves, attempt }
 import ./slope { Line, Slope, StretchIndex, stretch_count }
 
@@ -31,6 +32,7 @@ pub spec fn can_finish_under(course: Slope, at: Int, speed: Speed, seconds: Int)
 pub fn earliest_finish(course: Slope, run: Run, move: Move) -> Int {
   require not run.is_over()
   claim every time: Int { can_beat(course, run, move, time) == (result < time) }
+  claim result <= slowest_time
 
   next = attempt(course, run.at(), run.speed, move)
   proof flat_out_is_quickest(course, run.at() + 1, next.speed)
@@ -81,6 +83,8 @@ type Progress = Int where 0 <= it <= stretch_count
 
 // The time to the finish for a rider who always gathers speed on the quickest line.
 fn flat_out(course: Slope, at: Progress, speed: Speed) -> Int {
+  claim result <= (stretch_count - at) * runs.slowest_split
+
   if at == stretch_count { return 0 }
   next = attempt(course, at, speed, quickest_move(course, at, speed))
   next.seconds + flat_out(course, at + 1, next.speed)

@@ -1,4 +1,6 @@
 // How computer riders bid and ride.
+part proofs/rivals
+
 import random
 import ./chances { Chances, slowest_time }
 import ./forecast { Forecast }
@@ -8,7 +10,7 @@ import ./runs { Move, Run }
 import ./scoring { Slot, Times, prize_for, rider_count, time_to_beat }
 import ./slope { Slope }
 import ./standings { HeatsLeft, Points, Rider }
-import ./title { Outlook, Race, Totals }
+import ./title { Outlook, Race, Totals, is_alive }
 
 // `glory` is what a win is worth to the rider on top of its points.
 pub table Temper | glory: F64 | lowest_bid: Points | highest_bid: Points {
@@ -69,13 +71,30 @@ pub spec fn bid_for(usual: Int, points: Int, lead: Int, heats_left: Int) -> Int 
 // Only the last heat is a race for the title, so only it has `totals`.
 pub data View { course: Slope, times: Times, slot: Slot, totals: Totals? = none }
 
-pub fn View.race(self) -> Race? { Race { totals: try @totals, times: @times, slot: @slot } }
+pub fn View.race(self) -> Race? {
+  claim result?.totals == @totals
+  claim if result is some(race) { race.times == @times and race.slot == @slot }
+
+  Race { totals: try @totals, times: @times, slot: @slot }
+}
 
 // What the rest of this run can mean for the title. It's none before the last heat.
 pub fn View.outlook(self, run: Run) -> Outlook? {
   require not run.is_over()
+  claim is_outlook_of(self, run, result)
 
   (try @race()).outlook(reach.earliest_of_all(@course, run))
+}
+
+// Whether this is true of the race, for a rider whose best possible time is that of this run.
+pub spec fn is_outlook_of(view: View, run: Run, outlook: Outlook?) -> Bool {
+  require not run.is_over()
+
+  race = view.race() else return outlook is none
+  quickest = reach.earliest_of_all(view.course, run)
+  outlook is some(needs)
+    and title.is_true_outlook(race, quickest, needs)
+    and if needs.deadline() is some(deadline) { quickest <= deadline }
 }
 
 // The finishing time that the rider is trying for. Only a rider for the title settles for any.
@@ -96,6 +115,15 @@ pub fn decide(view: View, run: Run, temper: Temper) -> Decision uses nothing {
     }
   }
 
+  // Nor does one who has a move that keeps a hope of the title choose one that ends it.
+  claim if view.race() is some(race) {
+    every move: Move {
+      if keeps_hope(race, view.course, run, move) {
+        keeps_hope(race, view.course, run, result.move)
+      }
+    }
+  }
+
   // The move can make the aim, which before the last heat takes the lead if anything can.
   claim if result.aim is :time(aim) { can_beat(view.course, run, result.move, aim + 1) }
   claim if view.totals is none and time_to_beat(view.times) is some(best) {
@@ -106,8 +134,7 @@ pub fn decide(view: View, run: Run, temper: Temper) -> Decision uses nothing {
   outlook = view.outlook(run)
   pursuit = pursue_title(view, outlook, chances)
   latest = latest_aim(view, run)
-  cutoff = if outlook?.deadline() is some(deadline) { min(latest, deadline) } else { latest }
-  moves = reach.moves_that_can_beat(view.course, run, cutoff + 1)
+  moves = allowed_moves(view, run, outlook, latest)
   prove not moves.is_empty()  // So the panic below can't happen.
   move = moves.max_by(candidate => {
     prospect = weigh(view, run, temper, chances, candidate, latest)
@@ -118,6 +145,47 @@ pub fn decide(view: View, run: Run, temper: Temper) -> Decision uses nothing {
   aim = title_aim(view, run, pursuit, chances, move)
     else :time(weigh(view, run, temper, chances, move, latest).aim)
   Decision { move, aim }
+}
+
+// The moves that could still make the time `latest`, and that keep any hope of the title. The same
+// moves can do both, since each only asks for a time.
+fn allowed_moves(view: View, run: Run, outlook: Outlook?, latest: Int) -> List<Move> {
+  require not run.is_over()
+  proved require is_outlook_of(view, run, outlook), is_beatable(view.course, run, latest + 1)
+  claim not result.is_empty()
+  claim every move in result { can_beat(view.course, run, move, latest + 1) }
+  claim if view.race() is some(race) {
+    every move in result, other: Move {
+      if keeps_hope(race, view.course, run, other) { keeps_hope(race, view.course, run, move) }
+    }
+  }
+
+  cutoff = if outlook?.deadline() is some(deadline) { min(latest, deadline) } else { latest }
+  prove is_beatable(view.course, run, cutoff + 1)
+  prove every move: Move {
+    if can_beat(view.course, run, move, cutoff + 1) { can_beat(view.course, run, move, latest + 1) }
+  } by {
+    reach.slower_is_easier_to_beat(view.course, run, move, cutoff + 1)
+  }
+
+  prove every move: Move, other: Move {
+    if view.race() is some(race) and can_beat(view.course, run, move, cutoff + 1) {
+      if keeps_hope(race, view.course, run, other) { keeps_hope(race, view.course, run, move) }
+    }
+  } by {
+    if view.race() is some(race) and outlook is some(needs) {
+      deadline_keeps_hope(race, view.course, run, needs, cutoff, move, other)
+    }
+  }
+
+  reach.moves_that_can_beat(view.course, run, cutoff + 1)
+}
+
+// Whether, after this move, a crash or some finish could still make the rider champion.
+spec fn keeps_hope(race: Race, course: Slope, run: Run, move: Move) -> Bool {
+  is_alive(race, none) or any time: Int {
+    time <= slowest_time and can_beat(course, run, move, time + 1) and is_alive(race, time)
+  }
 }
 
 // This is none before the last heat.

@@ -97,6 +97,7 @@ pub fn Run.finishing_time(self) -> Int? {
   claim (result is not none) == (@splits.size == stretch_count)
   claim if @has_crashed { result is none }
   claim if result is some(time) { time == @splits.sum() }
+  claim if result is some(time) { time <= stretch_count * slowest_split }
 
   if @splits.size == stretch_count { @clock() } else { none }
 }

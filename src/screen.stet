@@ -109,6 +109,8 @@ table Mark | label: Str {
 
 // The warning for a move that can't finish before `earliest`.
 fn mark_for(earliest: Int, best: Int?, deadline: Int?) -> Mark? {
+  claim (result == :no_title) == (deadline is some(limit) and limit < earliest)
+
   if deadline is some(limit) and earliest > limit { return :no_title }
   if best is some(time) and earliest >= time { :too_slow } else { none }
 }
