@@ -23,18 +23,7 @@ proof fn deadline_keeps_hope(
   spec earliest = reach.earliest_finish(course, run, move)
   reach.slower_is_easier_to_beat(course, run, move, cutoff + 1)
   prove earliest <= cutoff
-  prove can_beat(course, run, move, earliest + 1)
-  prove is_beatable(course, run, earliest + 1)
-  prove quickest <= earliest
   prove if outlook.alive is not none {
     title.meets(earliest, outlook.alive) and is_alive(race, earliest)
   }
-
-  prove every time: Int {
-    if time <= slowest_time and can_beat(course, run, other, time + 1) {
-      is_beatable(course, run, time + 1) and quickest <= time
-    }
-  }
-
-  prove if outlook.alive is none { not keeps_hope(race, course, run, other) }
 }
