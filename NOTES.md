@@ -42,10 +42,11 @@ has settled these six.
   2 to 6, Bruno 3 to 8 and Tephra 0 to 5. Bruno values a win well above its points, and Vesna a
   little.
 - A computer rider who leads everyone by at least 30 points for each heat left, counting this one,
-  bids 0. In the last heat, one who trails the leader by 1 to 30 adds 4 to its usual bid, but bids no
-  more than 30 less that gap. Both go by the points before the auction.
+  bids 0. In the last heat, one who trails the leader by 1 to 30 adds 4 to its usual bid, but bids
+  no more than 30 less that gap. Both go by the points before the auction.
 - The title line is worked out once, at the top of the run, and the `no title` marks follow it. So a
-  player who starts out of reach sees none, and one who falls out of reach sees it on every move.
+  player who starts out of reach sees none, and one who can no longer make the time that their line
+  ends with sees it on every move.
 - A computer rider's title is certain only if it's sure even with a crash, and lost once no result
   that it can still get is alive. Then, or if no finish would add to its chance, its Aim is the one
   that it would have in an earlier heat.

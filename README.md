@@ -44,14 +44,15 @@ percentages are rounded. "At best" is your finishing time if all the rest goes f
 - **The title line.** In the last heat, a line under each rider's start says what their run means,
   as in `Title: sure with 44s or less, alive with any finish.` A result is *sure* if it makes them
   champion whatever the riders still to come do, and *alive* if it does for something that those
-  could do, supposing that they may crash or post any time at all. The line gives the worst result of
-  each kind, but no time that's quicker than the slope allows. If there's none, it's `out of reach`.
-  When your line ends with a time, a move whose "At best" is slower is marked `no title`.
+  could do, supposing that they may crash or post any time at all. The line gives the worst result
+  of each kind, but no time that's quicker than the slope allows. If there's none, it's `out of
+  reach`. When your line ends with a time, a move whose "At best" is slower is marked `no title`.
 
 A computer rider works backward from the finish line to find its chance of making each time. It aims
 for the time that's most worth its risk, allowing for the riders still to come, and aims again at
-every stretch. While it can still beat the best time, it only aims at times that do. Its run is
-printed with each aim, and a `?` there marks ground that it chose without having seen it.
+every stretch. Before the last heat, while it can still beat the best time, it only aims at times
+that do. Its run is printed with each aim, and a `?` there marks ground that it chose without having
+seen it.
 
 In the last heat it takes the move with the greatest chance of the title, and its aim is the time
 that does most for the title, or `any` if any finish will do. While any move could beat the best
@@ -78,17 +79,27 @@ These hold for every slope, roll and choice. Each says where its proof stops.
   printed before your first move. The map's text is only tested.
 - **What a computer rider knows.** There's no hidden hazard to know. It chooses before its dice are
   thrown, and can't draw on the generator to do so. It's given the slope as it stands, the times
-  that were really posted, its own run, its true slot and its own temper, and rides the move that it
-  chose.
+  that were really posted, its own run, its true slot, its own temper and, in the last heat, the
+  points after the bids. It rides the move that it chose.
 - **Going for the win.** If any move could still beat the best time, a computer rider chooses one
-  that could. That it picks the best of them is only tested.
+  that could, in the last heat too. That it picks the best of them is only tested.
+- **The title line.** Of the results that a rider can get, it offers as sure just those that make
+  them champion whatever times the rest post, and as alive just those that could. It's worked out in
+  the last heat and no other, from the points after the bids and the times that were posted, and its
+  champion is whoever ends with the most points. Your menus are given the time that it ends with,
+  and the rule for `no title` is that "At best" is slower. The line's words, and that each mark is
+  printed beside its move, are only tested.
+- **Title hopes.** In the last heat, if any move leaves a computer rider a result that's alive, so
+  does the one that it chooses. That it has the greatest chance of the title is only tested.
 - **Times.** A finishing time is the sum of six stretches, each of which is the time on offer, plus
   2 seconds for a wobble. A rider has a time unless they crash. Each rider gets one run, and its
   time is the one that's posted and scored.
 - **The auction.** Riders go down in the auction's order. A higher bid starts later, and of equal
   bids, the rider who trails. Your bid is the first one you give that you can afford. A computer
-  rider's is within its range in NOTES.md, or all that it has if that's less. Nobody bids more than
-  they have. That the bids are sealed and the lots are fair is only tested.
+  rider's is within the range that NOTES.md's rules give for the points before the auction. So it
+  never bids away a lead that can't be caught, or, when it trails in the last heat by 30 or less,
+  lets its own bid make that gap more than 30. Nobody bids more than they have. That the bids are
+  sealed and the lots are fair is only tested.
 - **Points.** Finishers score 30, 12, 6 and 2 by their times, a tie goes to the earlier run, and a
   crash scores nothing. Over a heat that's played out, a rider's points change by exactly their
   prize less their bid. Everyone starts with 15, points carry from heat to heat, and those with the
@@ -101,12 +112,15 @@ show to be safe are checked at run time, and so is that a run isn't over when it
 test/referee.py shares no code with the game. It plays 300 whole contests of the built program, and
 keeps its own slope and scores.
 - **What's printed.** The referee checks the maps, menus, rolls, times, bids, results and standings,
-  and that lines fit in 80 columns. The printed crash odds are also tried for every possible risk.
+  and that lines fit in 80 columns. It works out each title line and mark for itself, and holds
+  their words against who became champion. The printed crash odds are also tried for every possible
+  risk.
 - **The dice.** A throw gives each of the 216 rolls equally often. In whole contests, the three dice
   don't depend on each other, and one throw doesn't repeat in the next. These tests are statistical.
-- **Computer riders' judgment.** In 20 of the contests, the referee works out each aim and move by
-  the riders' own rule, from what had been printed so far, and every choice has to match. In drawn
-  heats, no rider passes over a safer move that's as good for every time that matters. Their bids
-  cover their ranges, and don't depend on yours.
+- **Computer riders' judgment.** In 20 of the contests, and the last heats of 60 more, the referee
+  works out each aim and move by the riders' own rule, from what had been printed so far, and every
+  choice has to match. In drawn heats before the last, no rider passes over a safer move that's as
+  good for every time that matters. In drawn last heats, no rider rates a worse result above a
+  better one. Their usual bids cover their ranges, and no bid depends on yours.
 - **Reading what you type,** that a mistake or a request changes nothing, that the printed seed
   replays the contest, and the exit codes.

@@ -43,6 +43,9 @@ wait $!
 "$PROGRAM" --seed -9223372036854775808 < junk > refused
 [ "$(grep -c "isn't a choice" refused)" = 2 ]
 
+# The most heats that can be asked for don't overflow the sum of the points still to be won.
+echo 0 | "$PROGRAM" --seed 7 --heats 9223372036854775807 | grep -q 'Points left'
+
 # A long contest reaches its end. A player with no points left can still bid 0.
 yes "$(printf '0\nface brake')" | head -n 20000 > many
 "$PROGRAM" --seed 7 --heats 1000 < many | tail -n 1 | grep -Eq 'champion|share the title'
