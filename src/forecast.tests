@@ -1,7 +1,5 @@
-import arrays
-import ./samples { ridden_slope, sample_slope }
+import ./samples { CloseTotal, ridden_slope, sample_slope, totals_of }
 import ./slope { Line, Slope, stretch_count }
-import ./standings { Points }
 
 fn forecast_on(course: Slope, race: Race) -> Forecast {
   Forecast.new(race, race.outlook(0), Chances.new(course))
@@ -54,17 +52,16 @@ test "a hope that the guesses miss still counts" {
   expect forecast_on(sample_slope(), race).after_crash == 1
 }
 
-type Total = Int where 0 <= it <= 40
 type Posted = Int where 40 <= it <= 70
 
 // Otherwise a rider could be better off crashing.
 test "a better result never has less of a chance" (
   seed: Int,
-  totals: [Total; 4],
+  totals: [CloseTotal; 4],
   posted: [Posted?; 3],
 ) {
   slot = each(0..4)
-  var race = Race { totals: arrays.map(totals, total => Points(total)), times: [none; 4], slot }
+  var race = Race { totals: totals_of(totals), times: [none; 4], slot }
   for earlier in 0..slot {
     if posted[earlier] is some(time) { race.times[earlier] = time }
   }

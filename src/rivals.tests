@@ -1,7 +1,6 @@
-import arrays
 import ./dice { Roll }
 import ./runs { all_moves }
-import ./samples { dunes_run, ridden_slope, sample_slope, sure_roll }
+import ./samples { CloseTotal, dunes_run, ridden_slope, sample_slope, sure_roll, totals_of }
 import ./standings { Standings }
 
 // Rides with perfect luck, and returns the time and the chance of getting down with those moves.
@@ -205,15 +204,13 @@ test "a rider whose title is lost on the way goes back to their usual aim" {
   expect at_the_gully(times, [0, 0, 50, 20], temper) == at_the_gully(times, none, temper)
 }
 
-type Total = Int where 0 <= it <= 40
-
 test "in a last heat, a rider keeps any hope of the title and of the best time" (
   seed: Int,
-  points: [Total; 4],
+  points: [CloseTotal; 4],
   temper: Temper,
 ) {
   var rng = random.new(seed)
-  totals = arrays.map(points, total => Points(total))
+  totals = totals_of(points)
   var view = View { course: slope.draw(edit rng), times: [none; 4], slot: 0, totals }
   for slot in 0..4 {
     view.slot = slot

@@ -3,6 +3,7 @@ import random
 import ./dice { Roll }
 import ./runs { Move, Run, all_moves }
 import ./slope { Site, Slope }
+import ./title { Totals }
 
 pub const sure_roll = Roll { ground: 1, first: 6, second: 6 }
 
@@ -44,3 +45,8 @@ pub fn dunes_run() -> (Slope, Run) {
 
   (course, run)
 }
+
+// Points that are close enough for the last heat to matter.
+pub type CloseTotal = Int where 0 <= it <= 40
+
+pub fn totals_of(points: [CloseTotal; 4]) -> Totals { [points[0], points[1], points[2], points[3]] }

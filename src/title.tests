@@ -1,4 +1,4 @@
-import arrays
+import ./samples { CloseTotal, totals_of }
 
 // Vesna crashed, Bruno posted 44s and Tephra 50s.
 fn last_down(points: Points, quickest: Int) -> Outlook {
@@ -38,7 +38,6 @@ test "a title can need room for two riders to finish behind, the later one first
     == Outlook { sure: none, alive: :time(48) }
 }
 
-type Total = Int where 0 <= it <= 40
 type Posted = Int where 45 <= it <= 50
 
 // Sorts the finishers and hands out the prizes, without the game's scoring.
@@ -49,16 +48,11 @@ fn is_champion(totals: Totals, ending: Times, slot: Slot) -> Bool {
   final.max() == final[slot]
 }
 
-test "an outlook matches a count of the endings" (totals: [Total; 4], posted: [Posted?; 3]) {
+test "an outlook matches a count of the endings" (totals: [CloseTotal; 4], posted: [Posted?; 3]) {
   slot = each(0..4)
-  race = Race {
-    totals: arrays.map(totals, total => Points(total)),
-    times: arrays.map([0, 1, 2, 3], index => if index < slot {
-      posted[index].map(time => Int(time))
-    } else {
-      none
-    }),
-    slot,
+  var race = Race { totals: totals_of(totals), times: [none; 4], slot }
+  for earlier in 0..slot {
+    if posted[earlier] is some(time) { race.times[earlier] = time }
   }
 
   outlook = race.outlook(41)
