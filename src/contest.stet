@@ -121,7 +121,11 @@ fn Contest.play_heat(edit self, heats_left: HeatsLeft) {
     }
   }
 
-  prove every rider: Rider { order.has(rider) }
+  // Every rider has a slot, so nobody outside the order can outscore the champion.
+  prove every rider: Rider {
+    order[0] == rider or order[1] == rider or order[2] == rider or order[3] == rider
+  }
+
   say(screen.results(view, order, finished))
 }
 
