@@ -1,8 +1,15 @@
 # Notes
 
 ## Open questions about the spec
-None is open. SPEC.md is a short brief, so README.md has the rules that were chosen, and the owner
-has settled these six.
+**Should a computer rider's bid allow for the tie-break?** The owner kept the bids' rules when wins
+began to break ties, so they go by points alone. But they were made when drawing level was enough
+for a share of the title. A chaser in the last heat may bid until it trails by exactly 30, and then,
+with two wins fewer than the leader, has bid away its last hope. And a leader by exactly 30 for each
+heat left bids 0, though it can now be caught and beaten on wins. Rule 9 is taken to be about moves
+on the slope, and not bids.
+
+SPEC.md is a short brief, so README.md has the rules that were chosen, and the owner has settled
+these six.
 - **A crash** ends the run, with no time and no points.
 - **Riders bid with their points,** and not with seconds.
 - **The odds on ground that nobody has seen** count all 216 rolls of three dice, since a third die
@@ -27,9 +34,11 @@ has settled these six.
 7. A faster finish always scores more than a slower one, and a crash scores nothing.
 8. The title line and the `no title` mark are true. A rider who gets a result called sure is a
    champion. One who does worse than all that the line offers, is out of reach, or takes a move
-   marked `no title`, never is. A shared title counts as a title.
+   marked `no title`, never is. A shared title counts as a title, and one lost on wins doesn't.
 9. In the last heat, a computer rider never makes a move that ends its title hopes while it has one
    that doesn't.
+10. A rider's wins are exactly the number of heats in which they took the 30 points.
+11. Wins never put a rider above one who has more points.
 
 ## Other rules that a player would notice
 - `quit`, or the end of the input, abandons the contest with no champion and exits with 0. Nothing
@@ -55,5 +64,11 @@ has settled these six.
 - Of two moves with the same chance of an equally good result, a computer rider takes the one that's
   worth more if it does better or worse. So it never takes a risk of crashing that buys nothing.
 - A player who doesn't start first is shown the map again before their first move.
-- If everyone crashes, nobody scores in that heat, and the bids stay paid.
+- If everyone crashes, nobody scores or wins in that heat, and the bids stay paid.
+- A win counts from the end of its heat, as the prize does, so `standings` doesn't show it before.
+- Of riders who are level on points, the one with more wins ranks higher. Those who are level on
+  both share a rank, and are listed in the order You, Vesna, Bruno, Tephra.
+- The last line adds "on heats won" just when a sole champion is level on points with someone else.
+- The title line, its marks and a computer rider's chance of the title allow for the tie-break,
+  counting the last heat's own win. Bids and the starting order never go by wins.
 - The game's lines fit in 80 columns.
