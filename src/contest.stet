@@ -17,7 +17,7 @@ type Contest { rng: random.Rng, input: io.Reader, standings: Standings }
 type Quit {}
 
 pub fn play(heats: Int, take rng: random.Rng, take input: io.Reader) {
-  // Points carry from heat to heat, and the title is decided from them after the last.
+  // Points and wins carry from heat to heat, and the title is decided from them after the last.
   claim before Contest.play_heat(playing, _) { are_carried(playing.standings) }
   claim before screen.champions(table) {
     are_carried(table) and Contest.play_heat.calls.size == max(heats, 0)
@@ -43,9 +43,11 @@ pub fn play(heats: Int, take rng: random.Rng, take input: io.Reader) {
   say(screen.champions(contest.standings))
 }
 
-// Whether these are the points that the latest heat left, or 15 each if there hasn't been one.
+// Whether these are the standings that the latest heat left, or 15 points each and no wins if there
+// hasn't been one.
 spec fn are_carried(table: Standings) -> Bool {
-  (Contest.play_heat never called and every rider: Rider { table.points(rider) == 15 })
+  is_fresh = every rider: Rider { table.points(rider) == 15 and table.wins(rider) == 0 }
+  (Contest.play_heat never called and is_fresh)
     or (last Contest.play_heat(left, _) returned _ and left.standings == table)
 }
 
@@ -95,6 +97,16 @@ fn Contest.play_heat(edit self, heats_left: HeatsLeft) {
       and every slot, rider in order {
         @standings.points(rider)
           == (old @standings).points(rider) - bids[Int(rider)] + scoring.points(view.times, slot)
+      }
+  }
+
+  // The rider who takes the 30 points gains one win, and nobody else's wins change.
+  claim if succeeds {
+    last Contest.auction returned order
+      and last screen.results(view, _, _) returned _
+      and every slot, rider in order {
+        won = if scoring.points(view.times, slot) == 30 { 1 } else { 0 }
+        @standings.wins(rider) == (old @standings).wins(rider) + won
       }
   }
 

@@ -80,6 +80,23 @@ test "requests and mistakes don't use up a move or change the dice" with scenari
   })
 }
 
+test "nobody starts with a win, and one only counts from the end of its heat" with scenarios {
+  with_tool(() => {
+    input = "standings\n15\nstandings\n" + "rim brake\n".repeat(6)
+    [start, during, after] = run_command("--seed 3", input).stdout.split_text("Wins\n").list()[1..]
+      else panic("not three tables")
+    expect start.starts_with("""
+      1st  You            15     0
+      1st  Vesna          15     0
+      1st  Bruno          15     0
+      1st  Tephra         15     0
+      """)
+    expect start.contains("Bruno: 9 + 8 + 11 + 9 + 6 + 14 = 57s, into the lead")
+    expect during.lines().first_items(4).all(row => row.ends_with("     0"))
+    expect after.starts_with("1st  Bruno") and after.lines()[0].ends_with("     1")
+  })
+}
+
 test "a refused bid costs nothing and doesn't change the dice" with scenarios {
   with_tool(() => {
     plain = run_command("--seed 1", input: careful_heats(4)).stdout

@@ -251,12 +251,17 @@ pub fn results(view: View, order: [Rider], finished: [Run]) -> Text {
 }
 
 pub fn standings_table(table: Standings) -> Text {
-  var rows: List<List<Text>> = [["", "Standings", "Points"]]
+  var rows: List<List<Text>> = [["", "Standings", "Points", "Wins"]]
   for rider in Rider.all.sorted_by(rider => table.rank(rider)) {
-    rows.push([ordinal(table.rank(rider)), rider.title, "{table.points(rider)}"])
+    rows.push([
+      ordinal(table.rank(rider)),
+      rider.title,
+      "{table.points(rider)}",
+      "{table.wins(rider)}",
+    ])
   }
 
-  columns(rows, [:left, :left, :right])
+  columns(rows, [:left, :left, :right, :right])
 }
 
 pub fn champions(table: Standings) -> Text {

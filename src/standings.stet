@@ -1,6 +1,6 @@
-// The riders' points, and the auction in which they spend them on the starting order.
+// The riders' points and wins, and the auction in which they spend points on the starting order.
 import random
-import ./scoring { Prize, Times, rider_count }
+import ./scoring { Prize, Times, prize_for, rider_count }
 
 pub table Rider | title: Str {
   you           | "You"
@@ -12,6 +12,14 @@ pub table Rider | title: Str {
 pub const starting_points = 15
 
 pub type Points = Int where it >= 0
+pub type Wins = Int where it >= 0
+
+pub data Score { points: Points, wins: Wins = 0 }
+
+// A rider wins a heat by taking its top prize.
+pub fn Score.with_prize(self, prize: Prize) -> Score {
+  Score { points: @points + prize, wins: @wins + if prize == prize_for(1) { 1 } else { 0 } }
+}
 
 // This counts the heat that's being played, so it's 1 in the last.
 pub type HeatsLeft = Int where it >= 1
@@ -19,15 +27,17 @@ pub type HeatsLeft = Int where it >= 1
 // Each rider's sealed bid, in the order of `Rider.all`.
 pub type Bids = [Points; rider_count]
 
-pub type Standings { totals: [Points; rider_count] = [starting_points; rider_count] }
+pub type Standings { scores: [Score; rider_count] }
 
 pub fn Standings.new() -> Standings {
-  claim every rider: Rider { result.points(rider) == 15 }
+  claim every rider: Rider { result.points(rider) == 15 and result.wins(rider) == 0 }
 
-  Standings {}
+  Standings { scores: [Score { points: starting_points }; rider_count] }
 }
 
-pub fn Standings.points(self, rider: Rider) -> Points { @totals[Int(rider)] }
+pub fn Standings.points(self, rider: Rider) -> Points { @scores[Int(rider)].points }
+
+pub fn Standings.wins(self, rider: Rider) -> Wins { @scores[Int(rider)].wins }
 
 // Each rider's points, in starting order.
 pub fn Standings.in_order(self, order: [Rider]) -> [Points; rider_count] {
@@ -47,6 +57,8 @@ pub fn Standings.hold_auction(edit self, bids: Bids, edit rng: random.Rng) -> Li
     @points(rider) == (old self).points(rider) - bids[Int(rider)]
   }
 
+  claim every rider: Rider { @wins(rider) == (old self).wins(rider) }
+
   claim is_permutation(result, Rider.all)
   claim every a in 0..result.size, b in 0..result.size {
     if bids[Int(result[a])] > bids[Int(result[b])] { a > b }
@@ -60,7 +72,7 @@ pub fn Standings.hold_auction(edit self, bids: Bids, edit rng: random.Rng) -> Li
   var order = copy Rider.all[..]
   rng.shuffle(edit order)
   order.sort_by(rider => (bids[Int(rider)], -@points(rider)))
-  for index in 0..rider_count { @totals[index] -= bids[index] }
+  for index in 0..rider_count { @scores[index].points -= bids[index] }
   order
 }
 
@@ -69,20 +81,27 @@ pub fn Standings.award(edit self, rider: Rider, prize: Prize) {
     @points(other) == (old self).points(other) + if other == rider { prize } else { 0 }
   }
 
-  @totals[Int(rider)] += prize
+  claim every other: Rider {
+    @wins(other) == (old self).wins(other) + if other == rider and prize == 30 { 1 } else { 0 }
+  }
+
+  @scores[Int(rider)] = @scores[Int(rider)].with_prize(prize)
 }
 
 // `times` is in starting order.
 pub fn Standings.award_heat(edit self, order: [Rider], times: Times) {
   proved require is_permutation(order, Rider.all)
   claim every slot, rider in order {
-    @points(rider) == (old self).points(rider) + scoring.points(times, slot)
+    prize = scoring.points(times, slot)
+    @points(rider) == (old self).points(rider) + prize
+      and @wins(rider) == (old self).wins(rider) + if prize == 30 { 1 } else { 0 }
   }
 
   for slot, rider in order {
     invariant every other_slot, other in order {
       prize = if other_slot < slot { scoring.points(times, other_slot) } else { 0 }
       @points(other) == (old self).points(other) + prize
+        and @wins(other) == (old self).wins(other) + if prize == 30 { 1 } else { 0 }
     }
 
     @award(rider, scoring.points(times, slot))

@@ -1,11 +1,20 @@
+fn with_scores(points: [Points; 4], wins: [Wins; 4] = [0; 4]) -> Standings {
+  var table = Standings.new()
+  for index in 0..4 {
+    table.scores[index] = Score { points: points[index], wins: wins[index] }
+  }
+
+  table
+}
+
 test "the highest bid starts last, and everyone pays" (seed: Int) {
   var table = Standings.new(), rng = random.new(seed)
   expect table.hold_auction([15, 0, 4, 2], edit rng) == [Rider.vesna, :tephra, :bruno, :you]
-  expect table.totals == [0, 15, 11, 13]
+  expect table == with_scores([0, 15, 11, 13])
 }
 
 test "of two equal bids, the rider who trails starts later" (seed: Int) {
-  var table = Standings { totals: [20, 40, 10, 30] }, rng = random.new(seed)
+  var table = with_scores([20, 40, 10, 30]), rng = random.new(seed)
   expect table.hold_auction([3, 3, 3, 3], edit rng) == [Rider.vesna, :tephra, :you, :bruno]
 }
 
@@ -30,7 +39,16 @@ test "a bid is from nothing up to all of a rider's points" {
 test "a heat's prizes go by the starting order" {
   var table = Standings.new()
   table.award_heat([Rider.bruno, :you, :tephra, :vesna], [50, none, 48, 50])
-  expect table.totals == [15, 15 + 6, 15 + 12, 15 + 30]
+  expect table == with_scores([15, 15 + 6, 15 + 12, 15 + 30], [0, 0, 0, 1])
+}
+
+test "of equal times only the first wins the heat, and nobody does if everyone crashes" {
+  var table = Standings.new()
+  order = [Rider.bruno, :vesna, :you, :tephra]
+  table.award_heat(order, [none, 44, 44, none])
+  expect Rider.all.map(rider => table.wins(rider)) == [0, 1, 0, 0]
+  table.award_heat(order, [none; 4])
+  expect Rider.all.map(rider => table.wins(rider)) == [0, 1, 0, 0]
 }
 
 test "prizes accumulate, and level riders share a rank" {

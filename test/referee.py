@@ -229,6 +229,19 @@ def check_map_requests(slope, text):
         tally["maps asked for"] += 1
 
 
+def standings(points, wins):
+    ranks = {rider: sum(other > total for other in points.values()) for rider, total in points.items()}
+    return words("Standings Points Wins\n" + "\n".join(
+        f"{PLACES[ranks[rider]]} {rider} {points[rider]} {wins[rider]}" for rider in sorted(points, key=ranks.get)
+    ))
+
+
+def check_standings_requests(points, wins, text):
+    for answer in text.split("> standings\n")[1:]:
+        assert words(answer).startswith(standings(points, wins))
+        tally["standings asked for"] += 1
+
+
 def menu(slope, at, speed, clock, best, race):
     deadline = race and re.search(r"(\d+)s or less\.$", race.line)
     target = f"{best}s to beat" if best else "no time to beat yet"
@@ -382,8 +395,10 @@ def check_rival_bid(rider, bid, points, heats_left):
             free_bids[rider].add(bid)
 
 
-def check_heat(heat, points, heats_left, checks_best_play):
-    bids = re.findall(r"^\d\w\w +(\w+) +(\d+) +(\d+)$", heat, re.M)
+def check_heat(heat, points, wins, heats_left, checks_best_play):
+    auction, *runs = heat.split("\n--- ")
+    check_standings_requests(points, wins, auction)
+    bids = re.findall(r"^\d\w\w +(\w+) +(\d+) +(\d+)$", auction.split("Points left")[1], re.M)
     assert sorted(rider for rider, _, _ in bids) == sorted(points)
     priority = [(int(bid), -points[rider]) for rider, bid, _ in bids]
     assert priority == sorted(priority)
@@ -396,7 +411,6 @@ def check_heat(heat, points, heats_left, checks_best_play):
         assert points[rider] == int(left)
 
     slope, times, summaries = Slope(heat), {}, {}
-    auction, *runs = heat.split("\n--- ")
     assert slope.map() in words(auction.split("Your bid?")[0])
     check_map_requests(slope, auction)
     assert ("You", re.search(r"^> (\d)\n\nStarts", auction, re.M)[1]) in [row[:2] for row in bids]
@@ -411,6 +425,7 @@ def check_heat(heat, points, heats_left, checks_best_play):
             race = Race([int(left) for _, _, left in bids], posted, min(slope.earliest(0, 2).values()))
             assert text.splitlines()[1] == race.line
         assert text.count("Title:") == (race is not None)
+        check_standings_requests(points, wins, text)
         if rider == "You" and slot > 0:
             assert slope.map() in words(text.split("Stretch 1:")[0])
             tally["later starts by the player"] += 1
@@ -421,23 +436,20 @@ def check_heat(heat, points, heats_left, checks_best_play):
     results = ["Rider Run Points"]
     for rider, place, prize in zip(sorted(times, key=times.get), PLACES, PRIZES):
         points[rider] += prize
+        wins[rider] += prize == 30
         results.append(f"{place} {rider} {summaries[rider]} +{prize}")
     results += [f"out {rider} {summary} +0" for rider, summary in summaries.items() if rider not in times]
-    assert words("\n".join(results)) in words(runs[-1])
+    assert words("\n".join(results)) + standings(points, wins) in words(runs[-1])
 
     if heats_left == 1:
         for (rider, _, _), text in zip(bids, runs):
             check_title_line(text, times.get(rider), points[rider] == max(points.values()))
 
-    standings = re.findall(r"^(\d)\w\w +(\w+) +(\d+)$", heat.split("Standings")[1], re.M)
-    assert {rider: int(total) for _, rider, total in standings} == points
-    for rank, rider, _ in standings:
-        assert int(rank) == 1 + sum(other > points[rider] for other in points.values())
-
 
 def check_contest(seed):
     # A digit from 1 to 6 is both a move and a bid. Whatever doesn't fit the prompt is asked again.
     typed = random.Random(seed).choices([*"01112334556", "map"], k=2000)
+    typed = "\n".join(typed).replace("map", "map\nstandings").split()
     output = subprocess.run(
         [os.environ["PROGRAM"], "--seed", str(seed)],
         input="\n".join(typed), text=True, capture_output=True, check=True,
@@ -449,12 +461,13 @@ def check_contest(seed):
     output = re.sub(r"^Your \w+\? .*", lambda prompt: f"{prompt[0]}\n> {next(lines)}", output, flags=re.M)
 
     points = dict.fromkeys(["You", "Vesna", "Bruno", "Tephra"], 15)
+    wins = dict.fromkeys(points, 0)
     heats = output.split("=== Heat")[1:]
     assert len(heats) == 4
     for played, heat in enumerate(heats):
         heats_left = len(heats) - played
         checked = LAST_HEATS_WITH_BEST_PLAY if heats_left == 1 else CONTESTS_WITH_BEST_PLAY
-        check_heat(heat, points, heats_left, seed < checked)
+        check_heat(heat, points, wins, heats_left, seed < checked)
     for rider, total in points.items():
         assert (rider in output.splitlines()[-1]) == (total == max(points.values()))
 
@@ -470,6 +483,7 @@ print(dict(tally))
 assert tally["choices where only some moves could win"] > 1000
 assert tally["choices checked for best play"] > 1000
 assert tally["later starts by the player"] > 300 and tally["maps asked for"] > 300
+assert tally["standings asked for"] > 300
 assert tally["bids by a rider who can't be caught"] > 20 and tally["bids to catch the leader"] > 100
 assert tally["moves taken that were marked no title"] > 50
 assert tally["choices where only some moves kept a title hope"] > 100
