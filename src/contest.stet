@@ -69,7 +69,7 @@ fn Contest.play_heat(edit self, heats_left: HeatsLeft) {
       and order.get(view.slot) == rider
   }
 
-  // In the last heat, and in no other, they're told everyone's points after the bids.
+  // In the last heat, and in no other, they're told everyone's score after the bids.
   claim before Contest.take_turn(playing, view, _) {
     last Contest.auction returned order
       and view.totals == if heats_left == 1 { playing.standings.in_order(order) } else { none }
@@ -81,7 +81,7 @@ fn Contest.play_heat(edit self, heats_left: HeatsLeft) {
       and last screen.results(view, _, _) returned _
       and if view.totals is some(totals) {
         every slot, rider in order {
-          is_first(@standings, rider)
+          @standings.is_first(rider)
             == title.is_champion(Race { totals, times: view.times, slot }, view.times)
         }
       }
@@ -129,7 +129,8 @@ fn Contest.play_heat(edit self, heats_left: HeatsLeft) {
   @standings.award_heat(order, view.times)
   prove if view.totals is some(totals) {
     every slot: Slot {
-      @standings.points(order[slot]) == totals[slot] + scoring.points(view.times, slot)
+      @standings.points(order[slot]) == title.final_points(totals, view.times, slot)
+        and @standings.wins(order[slot]) == title.final_wins(totals, view.times, slot)
     }
   }
 
@@ -139,10 +140,6 @@ fn Contest.play_heat(edit self, heats_left: HeatsLeft) {
   }
 
   say(screen.results(view, order, finished))
-}
-
-spec fn is_first(table: Standings, rider: Rider) -> Bool {
-  every other: Rider { table.points(other) <= table.points(rider) }
 }
 
 // Whether this is the slope that the latest rider left, or the fresh one if nobody has started.
@@ -338,7 +335,7 @@ fn announce(view: View, rider: Rider, outlook: Outlook?) {
 }
 
 // Whether the view and the run are as the latest ride left them, for a rider who began with a new
-// run and the view `start`. A run doesn't change the slot, the posted times or the points.
+// run and the view `start`. A run doesn't change the slot, the posted times or the scores.
 spec fn is_current(view: View, run: Run, start: View) -> Bool {
   is_at_top = Run.ride never called and run == Run.new() and view.course == start.course
   is_under_way =

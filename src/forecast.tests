@@ -1,4 +1,4 @@
-import ./samples { CloseTotal, ridden_slope, sample_slope, totals_of }
+import ./samples { CloseTotal, close_totals, ridden_slope, sample_slope, totals_of }
 import ./slope { Line, Slope, stretch_count }
 
 fn forecast_on(course: Slope, race: Race) -> Forecast {
@@ -27,7 +27,12 @@ test "a slope that's rough everywhere makes for more crashes" {
 }
 
 test "the last rider down doesn't have to guess" {
-  race = Race { totals: [60, 40, 10, 58], times: [none, 44, 50, none], slot: 3 }
+  race = Race {
+    totals: totals_of([60, 40, 10, 58], [0, 0, 0, 1]),
+    times: [none, 44, 50, none],
+    slot: 3,
+  }
+
   forecast = forecast_on(sample_slope(), race)
   expect forecast.after_crash == 0
   for time, chance in forecast.after_time {
@@ -36,7 +41,7 @@ test "the last rider down doesn't have to guess" {
 }
 
 test "a rider who has to beat the one to come counts the guesses that are no quicker" {
-  race = Race { totals: [0, 0, 50, 50], times: [none; 4], slot: 2 }
+  race = Race { totals: totals_of([0, 0, 50, 50]), times: [none; 4], slot: 2 }
   forecast = forecast_on(sample_slope(), race)
   guesses = guessed_results(Chances.new(sample_slope()))
   expect forecast.after_crash == 100
@@ -46,9 +51,14 @@ test "a rider who has to beat the one to come counts the guesses that are no qui
   }
 }
 
+test "a tie on points that would be lost on wins counts for nothing" {
+  race = Race { totals: totals_of([0, 0, 50, 50], [0, 0, 0, 1]), times: [none; 4], slot: 2 }
+  expect forecast_on(sample_slope(), race).after_crash == 0
+}
+
 test "a hope that the guesses miss still counts" {
   // Someone has to push the leader down by beating 30s, which this slope doesn't allow.
-  race = Race { totals: [40, 0, 60, 20], times: [30, none, none, none], slot: 2 }
+  race = Race { totals: totals_of([40, 0, 60, 20]), times: [30, none, none, none], slot: 2 }
   expect forecast_on(sample_slope(), race).after_crash == 1
 }
 
@@ -61,7 +71,7 @@ test "a better result never has less of a chance" (
   posted: [Posted?; 3],
 ) {
   slot = each(0..4)
-  var race = Race { totals: totals_of(totals), times: [none; 4], slot }
+  var race = Race { totals: close_totals(totals), times: [none; 4], slot }
   for earlier in 0..slot {
     if posted[earlier] is some(time) { race.times[earlier] = time }
   }

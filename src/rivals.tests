@@ -1,7 +1,8 @@
 import ./dice { Roll }
 import ./runs { all_moves }
-import ./samples { CloseTotal, dunes_run, ridden_slope, sample_slope, sure_roll, totals_of }
-import ./standings { Standings }
+import ./samples {
+  CloseTotal, close_totals, dunes_run, ridden_slope, sample_slope, sure_roll, totals_of,
+}
 
 // Rides with perfect luck, and returns the time and the chance of getting down with those moves.
 fn lucky_run(times: Times, slot: Slot, temper: Temper) -> (Int, F64) {
@@ -141,7 +142,7 @@ test "no rider takes a risk that buys nothing" (seed: Int, tempers: [Temper; 4])
 }
 
 // With these points, the last rider down takes the title with any finish, and not with a crash.
-const needs_a_finish: Totals = [0, 0, 50, 49]
+const needs_a_finish: Totals = totals_of([0, 0, 50, 49])
 
 fn brake_on(line: slope.Line, aim: Aim) -> Decision {
   Decision { move: Move { line, pace: :brake }, aim }
@@ -168,8 +169,15 @@ test "a rider who only needs a finish takes the safest move that could beat the 
 }
 
 test "a rider aims at the time that the title needs, though it doesn't take the lead" {
-  expect at_the_gully([46, 49, none, none], [0, 0, 50, 40], each(Temper.all))
+  expect at_the_gully([46, 49, none, none], totals_of([0, 0, 50, 40]), each(Temper.all))
     == brake_on(:chute, :time(48))
+}
+
+test "a rider whose third place would only draw level needs second, unless they have the wins" {
+  (times, temper) = ([46, 49, none, none], each(Temper.all))
+  points: [Points; 4] = [0, 0, 50, 44]
+  expect at_the_gully(times, totals_of(points, [0, 0, 1, 0]), temper) == brake_on(:chute, :time(48))
+  expect at_the_gully(times, totals_of(points, [0, 0, 1, 1]), temper).aim == :any_finish
 }
 
 test "a rider doesn't dawdle into a forced dash" {
@@ -187,8 +195,9 @@ test "a rider whose title is certain or lost rides as in any other heat" (
   temper: Temper,
 ) {
   slot = each(1..4)
-  var totals: Totals = [50; 4]
-  totals[slot] = each(19, 80)
+  var totals = totals_of([50; 4], [2; 4])
+  (points, wins) = each((19, 3), (20, 0), (80, 3), (81, 0))
+  totals[slot] = standings.Score { points, wins }
   var view = View { course: ridden_slope(seed), times: [best, none, none, none], slot }
   var run = Run.new(), rng = random.stream(seed, 1)
   while not run.is_over() {
@@ -201,16 +210,16 @@ test "a rider whose title is certain or lost rides as in any other heat" (
 test "a rider whose title is lost on the way goes back to their usual aim" {
   // The title needs 45s, and Glass Gully takes at least 4.
   (times, temper) = ([46, 52, none, none], each(Temper.all))
-  expect at_the_gully(times, [0, 0, 50, 20], temper) == at_the_gully(times, none, temper)
+  expect at_the_gully(times, totals_of([0, 0, 50, 20]), temper) == at_the_gully(times, none, temper)
 }
 
 test "in a last heat, a rider keeps any hope of the title and of the best time" (
   seed: Int,
-  points: [CloseTotal; 4],
+  scores: [CloseTotal; 4],
   temper: Temper,
 ) {
   var rng = random.new(seed)
-  totals = totals_of(points)
+  totals = close_totals(scores)
   var view = View { course: slope.draw(edit rng), times: [none; 4], slot: 0, totals }
   for slot in 0..4 {
     view.slot = slot
@@ -245,12 +254,9 @@ test "a rider with few points bids what they have" (seed: Int) {
 
 // The lowest and highest bids of Vesna, Bruno and Tephra. The player's points come first.
 fn bid_ranges(points: [Points; 4], heats_left: HeatsLeft) -> List<(Int, Int)> {
-  var table = Standings.new(), rng = random.new(1), ranges = List<(Int, Int)>()
-  _ = table.hold_auction([15; 4], edit rng)
-  for rider in Rider.all {
-    for _ in 0..points[Int(rider)] { table.award(rider, 1) }
-  }
-
+  // Wins play no part in a bid.
+  table = samples.standings_of(points, each([0, 0, 0, 0], [3, 0, 1, 2], [0, 3, 2, 1]))
+  var rng = random.new(1), ranges = List<(Int, Int)>()
   for rider in Rider.all {
     temper = temper_of(rider) else continue
     var bids = List<Int>()

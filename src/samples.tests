@@ -3,6 +3,7 @@ import random
 import ./dice { Roll }
 import ./runs { Move, Run, all_moves }
 import ./slope { Site, Slope }
+import ./standings { Points, Score, Standings, Wins }
 import ./title { Totals }
 
 pub const sure_roll = Roll { ground: 1, first: 6, second: 6 }
@@ -46,7 +47,43 @@ pub fn dunes_run() -> (Slope, Run) {
   (course, run)
 }
 
-// Points that are close enough for the last heat to matter.
-pub type CloseTotal = Int where 0 <= it <= 40
+pub fn totals_of(points: [Points; 4], wins: [Wins; 4] = [0; 4]) -> Totals {
+  var totals: Totals = [Score { points: 0 }; 4]
+  for slot in 0..4 {
+    totals[slot] = Score { points: points[slot], wins: wins[slot] }
+  }
 
-pub fn totals_of(points: [CloseTotal; 4]) -> Totals { [points[0], points[1], points[2], points[3]] }
+  totals
+}
+
+// The player comes first, and then Vesna, Bruno and Tephra.
+pub fn standings_of(points: [Points; 4], wins: [Wins; 4]) -> Standings {
+  var table = Standings.new(), rng = random.new(1)
+  for rider in standings.Rider.all {
+    for _ in 0..wins[Int(rider)] { table.award(rider, 30) }
+  }
+
+  // Everyone bids all that they have, which leaves only their wins.
+  var bids: standings.Bids = [0; 4]
+  for rider in standings.Rider.all { bids[Int(rider)] = table.points(rider) }
+  _ = table.hold_auction(bids, edit rng)
+  for rider in standings.Rider.all {
+    for _ in 0..points[Int(rider)] { table.award(rider, 1) }
+  }
+
+  table
+}
+
+// Scores that are close enough for the last heat to matter.
+type ClosePoints = Int where 0 <= it <= 40
+type FewWins = Int where 0 <= it <= 2
+pub data CloseTotal { points: ClosePoints, wins: FewWins }
+
+pub fn close_totals(scores: [CloseTotal; 4]) -> Totals {
+  var totals: Totals = [Score { points: 0 }; 4]
+  for slot, score in scores {
+    totals[slot] = Score { points: score.points, wins: score.wins }
+  }
+
+  totals
+}

@@ -1,6 +1,6 @@
 import ./dice { Roll }
 import ./runs { Move }
-import ./samples { sample_slope, sure_roll }
+import ./samples { sample_slope, standings_of, sure_roll, totals_of }
 
 fn scarred_slope() -> Slope {
   var course = sample_slope()
@@ -38,7 +38,12 @@ test "the menu shows each move's odds, and marks those that can't win" {
 
 // The player is last down. Vesna crashed, Bruno posted 44s and Tephra 50s.
 fn mark_with(points: standings.Points, at_best: Int) -> Mark? {
-  race = title.Race { totals: [60, 40, 10, points], times: [none, 44, 50, none], slot: 3 }
+  race = title.Race {
+    totals: totals_of([60, 40, 10, points], [0, 0, 0, 1]),
+    times: [none, 44, 50, none],
+    slot: 3,
+  }
+
   mark_for(at_best, 44, race.outlook(35).deadline())
 }
 
@@ -137,6 +142,40 @@ test "the widest menu and map fit in 80 columns" {
     _ = run.ride(edit view.course, move, sure_roll)
     expect map(view.course).lines().all(line => line.size <= 80)
   }
+}
+
+test "of riders who are level on points, the one with more wins is listed higher" {
+  expect standings_table(standings_of([40, 52, 52, 31], [1, 1, 2, 0])) == """
+         Standings  Points  Wins
+    1st  Bruno          52     2
+    2nd  Vesna          52     1
+    3rd  You            40     1
+    4th  Tephra         31     0
+    """
+}
+
+test "wins don't make up for a point" {
+  table = standings_of([58, 35, 57, 35], [1, 1, 2, 0])
+  expect standings_table(table) == """
+         Standings  Points  Wins
+    1st  You            58     1
+    2nd  Bruno          57     2
+    3rd  Vesna          35     1
+    4th  Tephra         35     0
+    """
+  expect champions(table) == "You are the champion of the Cinders!"
+}
+
+test "riders who are level on points and wins share a rank and the title" {
+  table = standings_of([45, 45, 44, 45], [1, 1, 2, 0])
+  expect standings_table(table) == """
+         Standings  Points  Wins
+    1st  You            45     1
+    1st  Vesna          45     1
+    3rd  Tephra         45     0
+    4th  Bruno          44     2
+    """
+  expect champions(table) == "You and Vesna share the title."
 }
 
 test "riders who are level at the end share the title" {

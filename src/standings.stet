@@ -14,7 +14,10 @@ pub const starting_points = 15
 pub type Points = Int where it >= 0
 pub type Wins = Int where it >= 0
 
+// Scores are compared by points, and then by wins.
 pub data Score { points: Points, wins: Wins = 0 }
+
+pub Score is Ordered
 
 // A rider wins a heat by taking its top prize.
 pub fn Score.with_prize(self, prize: Prize) -> Score {
@@ -35,21 +38,23 @@ pub fn Standings.new() -> Standings {
   Standings { scores: [Score { points: starting_points }; rider_count] }
 }
 
-pub fn Standings.points(self, rider: Rider) -> Points { @scores[Int(rider)].points }
+pub fn Standings.score(self, rider: Rider) -> Score { @scores[Int(rider)] }
 
-pub fn Standings.wins(self, rider: Rider) -> Wins { @scores[Int(rider)].wins }
+pub fn Standings.points(self, rider: Rider) -> Points { @score(rider).points }
 
-// Each rider's points, in starting order.
-pub fn Standings.in_order(self, order: [Rider]) -> [Points; rider_count] {
+pub fn Standings.wins(self, rider: Rider) -> Wins { @score(rider).wins }
+
+// Each rider's score, in starting order.
+pub fn Standings.in_order(self, order: [Rider]) -> [Score; rider_count] {
   require order.size == rider_count
 
-  [@points(order[0]), @points(order[1]), @points(order[2]), @points(order[3])]
+  [@score(order[0]), @score(order[1]), @score(order[2]), @score(order[3])]
 }
 
 pub fn Standings.can_afford(self, rider: Rider, bid: Int) -> Bool { 0 <= bid <= @points(rider) }
 
 // Takes every bid, and returns the riders in starting order. Of two equal bids, the rider with
-// fewer points starts later, and lots decide what's still level.
+// fewer points starts later, and lots decide what's still level. Wins play no part.
 pub fn Standings.hold_auction(edit self, bids: Bids, edit rng: random.Rng) -> List<Rider> {
   proved require every rider in Rider.all { @can_afford(rider, bids[Int(rider)]) }
 
@@ -85,7 +90,7 @@ pub fn Standings.award(edit self, rider: Rider, prize: Prize) {
     @wins(other) == (old self).wins(other) + if other == rider and prize == 30 { 1 } else { 0 }
   }
 
-  @scores[Int(rider)] = @scores[Int(rider)].with_prize(prize)
+  @scores[Int(rider)] = @score(rider).with_prize(prize)
 }
 
 // `times` is in starting order.
@@ -108,7 +113,7 @@ pub fn Standings.award_heat(edit self, order: [Rider], times: Times) {
   }
 }
 
-// How far the rider is ahead of the best of the others. It's negative for one who trails.
+// How many points the rider is ahead of the best of the others. It's negative for one who trails.
 pub fn Standings.lead(self, rider: Rider) -> Int {
   claim every other: Rider { other == rider or result <= @points(rider) - @points(other) }
   claim any other: Rider { other != rider and result == @points(rider) - @points(other) }
@@ -121,9 +126,16 @@ pub fn Standings.lead(self, rider: Rider) -> Int {
   @points(rider) - most
 }
 
-// Riders who are level on points share a rank.
+// Riders who are level on both points and wins share a rank.
 pub fn Standings.rank(self, rider: Rider) -> Int {
-  claim (result == 1) == every other: Rider { @points(other) <= @points(rider) }
+  claim (result == 1) == @is_first(rider)
 
-  1 + Rider.all.count(other => @points(other) > @points(rider))
+  1 + Rider.all.count(other => @score(other) > @score(rider))
+}
+
+pub spec fn Standings.is_first(self, rider: Rider) -> Bool {
+  every other: Rider {
+    @points(other) < @points(rider)
+      or (@points(other) == @points(rider) and @wins(other) <= @wins(rider))
+  }
 }

@@ -18,6 +18,23 @@ test "of two equal bids, the rider who trails starts later" (seed: Int) {
   expect table.hold_auction([3, 3, 3, 3], edit rng) == [Rider.vesna, :tephra, :you, :bruno]
 }
 
+test "wins rank a rider higher, but lots still settle equal bids" {
+  var later = Set<Rider>()
+  for seed in 0..20 {
+    var table = with_scores([33, 33, 20, 10], [0, 1, 1, 0]), rng = random.new(seed)
+    expect table.rank(:vesna) == 1 and table.rank(:you) == 2
+    later.add(table.hold_auction([4, 4, 3, 0], edit rng)[3])
+  }
+
+  expect later == Set.of([Rider.you, :vesna])
+}
+
+test "wins never change the starting order" (seed: Int, wins: [Wins; 4]) {
+  var table = with_scores([33, 33, 33, 20], wins), rng = random.new(seed)
+  var winless = with_scores([33, 33, 33, 20]), same_rng = random.new(seed)
+  expect table.hold_auction([4; 4], edit rng) == winless.hold_auction([4; 4], edit same_rng)
+}
+
 test "lots give each order as often as any other when all else is level" {
   var orders = Map<List<Rider>, Int>(), rng = random.new(1)
   for _ in 0..24 * 1000 {

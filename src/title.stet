@@ -3,10 +3,10 @@ part proofs/title
 
 import ./chances { slowest_time }
 import ./scoring { Slot, Times, rider_count }
-import ./standings { Points }
+import ./standings { Score }
 
-// Each rider's points after the bids, in starting order.
-pub type Totals = [Points; rider_count]
+// Each rider's points and wins after the bids, in starting order.
+pub type Totals = [Score; rider_count]
 
 // The last heat, as it stands for the rider in `slot`.
 pub data Race { totals: Totals, times: Times, slot: Slot }
@@ -22,9 +22,9 @@ pub fn with_result(times: Times, slot: Slot, posted: Int?) -> Times {
 pub fn Race.is_won(self, ending: Times) -> Bool {
   claim result == is_champion(self, ending)
 
-  own = @totals[@slot] + scoring.points(ending, @slot)
+  own = @totals[@slot].with_prize(scoring.points(ending, @slot))
   for other in 0..rider_count {
-    if @totals[other] + scoring.points(ending, other) > own { return false }
+    if @totals[other].with_prize(scoring.points(ending, other)) > own { return false }
   }
 
   true
@@ -32,9 +32,19 @@ pub fn Race.is_won(self, ending: Times) -> Bool {
 
 pub spec fn is_champion(race: Race, ending: Times) -> Bool {
   every other: Slot {
-    race.totals[other] + scoring.points(ending, other)
-      <= race.totals[race.slot] + scoring.points(ending, race.slot)
+    lead = final_points(race.totals, ending, race.slot) - final_points(race.totals, ending, other)
+    lead > 0
+      or (lead == 0
+        and final_wins(race.totals, ending, race.slot) >= final_wins(race.totals, ending, other))
   }
+}
+
+pub spec fn final_points(totals: Totals, ending: Times, slot: Slot) -> Int {
+  totals[slot].points + scoring.points(ending, slot)
+}
+
+pub spec fn final_wins(totals: Totals, ending: Times, slot: Slot) -> Int {
+  totals[slot].wins + if scoring.points(ending, slot) == 30 { 1 } else { 0 }
 }
 
 // Whether the heat could end this way after this result. The riders to come may do anything at all.

@@ -1,8 +1,14 @@
-import ./samples { CloseTotal, totals_of }
+import ./samples { CloseTotal, close_totals, totals_of }
+import ./standings { Points, Wins }
 
-// Vesna crashed, Bruno posted 44s and Tephra 50s.
+// Vesna crashed, Bruno posted 44s and Tephra 50s. The rider's one win matches the one Bruno may
+// get.
 fn last_down(points: Points, quickest: Int) -> Outlook {
-  Race { totals: [60, 40, 10, points], times: [none, 44, 50, none], slot: 3 }.outlook(quickest)
+  Race {
+    totals: totals_of([60, 40, 10, points], [0, 0, 0, 1]),
+    times: [none, 44, 50, none],
+    slot: 3,
+  }.outlook(quickest)
 }
 
 test last_down {
@@ -16,9 +22,46 @@ test last_down {
   70, 35 => Outlook { sure: :nothing, alive: :nothing }
 }
 
+// The same heat, in which Vesna ends with 60 points and Bruno with 70 if he isn't beaten.
+fn last_down_with_wins(points: Points, wins: [Wins; 4]) -> Need? {
+  race = Race {
+    totals: totals_of([60, 40, 10, points], wins),
+    times: [none, 44, 50, none],
+    slot: 3,
+  }
+
+  outlook = race.outlook(35)
+  expect outlook.sure == outlook.alive
+  outlook.sure
+}
+
+test last_down_with_wins {
+  // Winning draws level with Vesna, and that win counts.
+  30, [1, 0, 0, 0] => :time(43)
+  30, [2, 0, 0, 0] => none
+  31, [3, 0, 0, 0] => :time(43)
+  29, [0, 0, 0, 3] => none
+
+  // Anything less at best draws level with Bruno, whose win counts too.
+  58, [0, 0, 0, 0] => :time(43)
+  58, [0, 0, 0, 2] => :time(49)
+  64, [0, 1, 0, 1] => :time(49)
+  70, [0, 0, 0, 0] => :finish
+}
+
+test "a lead of 30 isn't sure with a crash if the chaser could pass on wins" {
+  (wins, sure) = each((0, Need.finish), (1, Need.nothing))
+  race = Race { totals: totals_of([50, 20, 0, 0], [wins, 0, 0, 0]), times: [none; 4], slot: 0 }
+  expect race.outlook(35) == Outlook { sure, alive: :nothing }
+}
+
 // Vesna posted 44s and Bruno 50s, and Tephra is still to come.
 fn third_down(points: Points, tephra: Points) -> Outlook {
-  Race { totals: [40, 10, points, tephra], times: [44, 50, none, none], slot: 2 }.outlook(35)
+  Race {
+    totals: totals_of([40, 10, points, tephra]),
+    times: [44, 50, none, none],
+    slot: 2,
+  }.outlook(35)
 }
 
 test third_down {
@@ -28,29 +71,46 @@ test third_down {
 }
 
 test "the first rider down can win with a crash, if the others crash too" {
-  expect Race { totals: [15, 12, 10, 9], times: [none; 4], slot: 0 }.outlook(35)
+  expect Race { totals: totals_of([15, 12, 10, 9]), times: [none; 4], slot: 0 }.outlook(35)
     == Outlook { sure: none, alive: :nothing }
 }
 
 test "a title can need room for two riders to finish behind, the later one first" {
   // The leader has to come 4th and the next rider 3rd. At 49s, the two to come could only tie.
-  expect Race { totals: [48, 20, 44, 30], times: [50, none, none, none], slot: 1 }.outlook(35)
-    == Outlook { sure: none, alive: :time(48) }
+  expect Race {
+    totals: totals_of([48, 20, 44, 30]),
+    times: [50, none, none, none],
+    slot: 1,
+  }.outlook(35) == Outlook { sure: none, alive: :time(48) }
 }
 
 type Posted = Int where 45 <= it <= 50
 
 // Sorts the finishers and hands out the prizes, without the game's scoring.
 fn is_champion(totals: Totals, ending: Times, slot: Slot) -> Bool {
-  var final = copy totals
+  var final = totals.map(score => (Int(score.points), Int(score.wins)))
   finishers = [0, 1, 2, 3].filter_map(index => ending[index].map(time => (time, index))).sorted()
-  for place, (_, index) in finishers { final[index] += [30, 12, 6, 2][place] }
+  for place, (_, index) in finishers {
+    (points, wins) = final[index]
+    final[index] = (points + [30, 12, 6, 2][place], wins + [1, 0, 0, 0][place])
+  }
+
   final.max() == final[slot]
 }
 
 test "an outlook matches a count of the endings" (totals: [CloseTotal; 4], posted: [Posted?; 3]) {
-  slot = each(0..4)
-  var race = Race { totals: totals_of(totals), times: [none; 4], slot }
+  check_outlook(close_totals(totals), posted, each(0..4))
+}
+
+// Most prizes are multiples of 6, so these often end level.
+test "so it does where wins often decide" (scores: [CloseTotal; 4], posted: [Posted?; 3]) {
+  var totals = close_totals(scores)
+  for edit total in totals { total.points -= total.points % 6 }
+  check_outlook(totals, posted, each(0..4))
+}
+
+fn check_outlook(totals: Totals, posted: [Posted?; 3], slot: Slot) {
+  var race = Race { totals, times: [none; 4], slot }
   for earlier in 0..slot {
     if posted[earlier] is some(time) { race.times[earlier] = time }
   }

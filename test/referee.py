@@ -115,7 +115,10 @@ class Slope:
 
 
 class Race:
-    """The last heat as a rider starts. `totals` and `posted` are in starting order, and a crash is None."""
+    """The last heat as a rider starts. `totals` and `posted` are in starting order.
+
+    A total is a rider's points and wins, and a crash is None.
+    """
 
     def __init__(self, totals, posted, quickest):
         self.totals, self.posted, self.slot = totals, posted, len(posted)
@@ -136,7 +139,8 @@ class Race:
         times = [*self.posted, result, *later]
         final = list(self.totals)
         for (_, slot), prize in zip(sorted((t, s) for s, t in enumerate(times) if t is not None), PRIZES):
-            final[slot] += prize
+            points, wins = final[slot]
+            final[slot] = points + prize, wins + (prize == 30)
         return final[self.slot] == max(final)
 
     def verdicts(self, result):
@@ -229,8 +233,12 @@ def check_map_requests(slope, text):
         tally["maps asked for"] += 1
 
 
+def riders_above(rider, points, wins):
+    return sum((points[other], wins[other]) > (points[rider], wins[rider]) for other in points)
+
+
 def standings(points, wins):
-    ranks = {rider: sum(other > total for other in points.values()) for rider, total in points.items()}
+    ranks = {rider: riders_above(rider, points, wins) for rider in points}
     return words("Standings Points Wins\n" + "\n".join(
         f"{PLACES[ranks[rider]]} {rider} {points[rider]} {wins[rider]}" for rider in sorted(points, key=ranks.get)
     ))
@@ -422,7 +430,8 @@ def check_heat(heat, points, wins, heats_left, checks_best_play):
         race = None
         if heats_left == 1:
             posted = [times.get(other) for other, _, _ in bids[:slot]]
-            race = Race([int(left) for _, _, left in bids], posted, min(slope.earliest(0, 2).values()))
+            totals = [(points[other], wins[other]) for other, _, _ in bids]
+            race = Race(totals, posted, min(slope.earliest(0, 2).values()))
             assert text.splitlines()[1] == race.line
         assert text.count("Title:") == (race is not None)
         check_standings_requests(points, wins, text)
@@ -443,7 +452,7 @@ def check_heat(heat, points, wins, heats_left, checks_best_play):
 
     if heats_left == 1:
         for (rider, _, _), text in zip(bids, runs):
-            check_title_line(text, times.get(rider), points[rider] == max(points.values()))
+            check_title_line(text, times.get(rider), riders_above(rider, points, wins) == 0)
 
 
 def check_contest(seed):
@@ -468,8 +477,8 @@ def check_contest(seed):
         heats_left = len(heats) - played
         checked = LAST_HEATS_WITH_BEST_PLAY if heats_left == 1 else CONTESTS_WITH_BEST_PLAY
         check_heat(heat, points, wins, heats_left, seed < checked)
-    for rider, total in points.items():
-        assert (rider in output.splitlines()[-1]) == (total == max(points.values()))
+    for rider in points:
+        assert (rider in output.splitlines()[-1]) == (riders_above(rider, points, wins) == 0)
 
 
 for seed in range(CONTESTS):
