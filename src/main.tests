@@ -74,6 +74,7 @@ test "requests and mistakes don't use up a move or change the dice" with scenari
     expect chatty.contains("THE ROLL")
       and chatty.contains("THE TITLE")
       and chatty.contains("no title")
+      and chatty.contains("broken by heats won")
     expect chatty.count("Standings") == 2
     expect chatty.count("That isn't a choice") == 2
     expect chatty.cut_text("Against").1 == plain.cut_text("Against").1

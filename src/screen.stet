@@ -31,8 +31,10 @@ pub const rules = """
     The crash odds count that die too. The ground then stays for the heat.
   RUTS  Every sled cuts a rut, marked |, which saves 1s and adds 1 danger.
   THE BIDS  Before each heat, everyone makes a sealed bid and pays it in points.
-    A higher bid starts later. Of equal bids, the rider who trails starts later.
-    Whoever has the most points after the last heat is the champion.
+    A higher bid starts later. Of equal bids, the rider with fewer points does.
+  THE CHAMPION  Whoever has the most points after the last heat. A tie on points
+    is broken by heats won, and you win a heat by taking its 30 points. Riders
+    who are level on both share the title.
   THE TITLE  In the last heat, a title line gives each rider's worst result that
     is "sure" to make them champion, whatever the riders to come do, and the
     worst that's "alive", which does so for something that those could do.
@@ -267,10 +269,15 @@ pub fn standings_table(table: Standings) -> Text {
 pub fn champions(table: Standings) -> Text {
   leaders = Rider.all.filter(rider => table.rank(rider) == 1)
   match leaders {
-    [:you] => "You are the champion of the Cinders!"
-    [rider] => "{rider.title} is the champion of the Cinders."
+    [:you] => "You are the champion of the Cinders{tie_break(table, :you)}!"
+    [rider] => "{rider.title} is the champion of the Cinders{tie_break(table, rider)}."
     else => "{leaders.map(rider => rider.title).join(" and ")} share the title."
   }
+}
+
+// Why a sole champion won, if it wasn't on points.
+fn tie_break(table: Standings, champion: Rider) -> Str {
+  if table.lead(champion) == 0 { ", on heats won" } else { "" }
 }
 
 // There are only four riders.

@@ -154,6 +154,18 @@ test "of riders who are level on points, the one with more wins is listed higher
     """
 }
 
+fn last_line(points: [standings.Points; 4], wins: [standings.Wins; 4]) -> Text {
+  champions(standings_of(points, wins))
+}
+
+test last_line {
+  [40, 52, 52, 31], [1, 1, 2, 0] => "Bruno is the champion of the Cinders, on heats won."
+  [50, 30, 20, 50], [2, 1, 0, 1] => "You are the champion of the Cinders, on heats won!"
+  [50, 50, 50, 50], [0, 0, 0, 1] => "Tephra is the champion of the Cinders, on heats won."
+  [40, 40, 52, 31], [1, 0, 3, 0] => "Bruno is the champion of the Cinders."
+  [50, 50, 50, 50], [1, 1, 1, 1] => "You and Vesna and Bruno and Tephra share the title."
+}
+
 test "wins don't make up for a point" {
   table = standings_of([58, 35, 57, 35], [1, 1, 2, 0])
   expect standings_table(table) == """

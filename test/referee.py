@@ -29,6 +29,9 @@ TIMES = range(6 * 27 + 1)  # No stretch takes more than 27 seconds.
 # heat of some more.
 CONTESTS, CONTESTS_WITH_BEST_PLAY, LAST_HEATS_WITH_BEST_PLAY = 300, 20, 80
 
+# Fewer than one contest in a hundred is settled by heats won, so these are played as well.
+SEEDS_SETTLED_BY_WINS = [531, 582, 722, 913]
+
 # `odds` has the crash odds that were printed for each move.
 Leg = collections.namedtuple("Leg", "text move odds ground danger pair result")
 
@@ -455,6 +458,16 @@ def check_heat(heat, points, wins, heats_left, checks_best_play):
             check_title_line(text, times.get(rider), riders_above(rider, points, wins) == 0)
 
 
+def last_line(points, wins):
+    champions = [rider for rider in points if riders_above(rider, points, wins) == 0]
+    if len(champions) > 1:
+        return f"{' and '.join(champions)} share the title."
+    why = ", on heats won" * (list(points.values()).count(max(points.values())) > 1)
+    if champions == ["You"]:
+        return f"You are the champion of the Cinders{why}!"
+    return f"{champions[0]} is the champion of the Cinders{why}."
+
+
 def check_contest(seed):
     # A digit from 1 to 6 is both a move and a bid. Whatever doesn't fit the prompt is asked again.
     typed = random.Random(seed).choices([*"01112334556", "map"], k=2000)
@@ -476,12 +489,13 @@ def check_contest(seed):
     for played, heat in enumerate(heats):
         heats_left = len(heats) - played
         checked = LAST_HEATS_WITH_BEST_PLAY if heats_left == 1 else CONTESTS_WITH_BEST_PLAY
-        check_heat(heat, points, wins, heats_left, seed < checked)
-    for rider in points:
-        assert (rider in output.splitlines()[-1]) == (riders_above(rider, points, wins) == 0)
+        is_close_finish = heats_left == 1 and seed in SEEDS_SETTLED_BY_WINS
+        check_heat(heat, points, wins, heats_left, seed < checked or is_close_finish)
+    assert output.splitlines()[-1] == last_line(points, wins)
+    tally["titles on heats won"] += "on heats won" in last_line(points, wins)
 
 
-for seed in range(CONTESTS):
+for seed in [*range(CONTESTS), *SEEDS_SETTLED_BY_WINS]:
     try:
         check_contest(seed)
     except Exception:
@@ -492,7 +506,7 @@ print(dict(tally))
 assert tally["choices where only some moves could win"] > 1000
 assert tally["choices checked for best play"] > 1000
 assert tally["later starts by the player"] > 300 and tally["maps asked for"] > 300
-assert tally["standings asked for"] > 300
+assert tally["standings asked for"] > 300 and tally["titles on heats won"] > 2
 assert tally["bids by a rider who can't be caught"] > 20 and tally["bids to catch the leader"] > 100
 assert tally["moves taken that were marked no title"] > 50
 assert tally["choices where only some moves kept a title hope"] > 100
