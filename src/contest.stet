@@ -113,6 +113,7 @@ fn Contest.play_heat(edit self, heats_left: HeatsLeft) {
   var view = View { course: slope.draw(edit @rng), times: [none; rider_count], slot: 0 }
   Console.print("Fresh ash covers the slope.\n{screen.map(view.course)}")
   order = @auction(view, heats_left)
+  prove is_permutation(order, Rider.all)
   if heats_left == 1 { view.totals = @standings.in_order(order) }
   var finished = List<Run>()
   for slot, rider in order {
@@ -169,6 +170,8 @@ fn Contest.auction(edit self, view: View, heats_left: HeatsLeft) -> List<Rider> 
   claim if succeeds {
     last Standings.hold_auction returned order and order == result
   }
+
+  claim if succeeds { is_permutation(result, Rider.all) }
 
   var bids: Bids = [0; rider_count]
   for rider in Rider.all {

@@ -139,3 +139,13 @@ pub spec fn Standings.is_first(self, rider: Rider) -> Bool {
       or (@points(other) == @points(rider) and @wins(other) <= @wins(rider))
   }
 }
+
+pub proof fn wins_only_break_ties(table: Standings, a: Rider, b: Rider) {
+  // No number of wins lifts a rider above, or level with, one who has more points.
+  claim if table.points(a) > table.points(b) { table.rank(a) < table.rank(b) }
+
+  claim if table.points(a) == table.points(b) {
+    (table.rank(a) < table.rank(b)) == (table.wins(a) > table.wins(b))
+      and (table.rank(a) == table.rank(b)) == (table.wins(a) == table.wins(b))
+  }
+}
