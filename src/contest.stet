@@ -29,6 +29,7 @@ pub fn play(heats: Int, take rng: random.Rng, take input: io.Reader) {
   var contest = Contest { rng, input, standings: Standings.new() }
   Console.print(screen.introduction)
   for heat in 1..=heats {
+    // Nothing but a heat changes the standings, so each win is counted once.
     invariant are_carried(contest.standings) and Contest.play_heat.calls.size == heat - 1
 
     say("=== Heat {heat} of {heats} ===")
@@ -113,7 +114,14 @@ fn Contest.play_heat(edit self, heats_left: HeatsLeft) {
   var view = View { course: slope.draw(edit @rng), times: [none; rider_count], slot: 0 }
   Console.print("Fresh ash covers the slope.\n{screen.map(view.course)}")
   order = @auction(view, heats_left)
+
+  // Stating what the auction left keeps the proofs about points and wins quick.
   prove is_permutation(order, Rider.all)
+  prove last Standings.hold_auction(_, bids, _) returned _ and every rider: Rider {
+    @standings.points(rider) == (old @standings).points(rider) - bids[Int(rider)]
+      and @standings.wins(rider) == (old @standings).wins(rider)
+  }
+
   if heats_left == 1 { view.totals = @standings.in_order(order) }
   var finished = List<Run>()
   for slot, rider in order {

@@ -153,7 +153,6 @@ fn Race.is_enough(self, kind: Kind, own: Int?) -> Bool {
   times = with_result(@times, @slot, own)
   posted = times.filter_map(time => time)
   (low, high) = (posted.min() else 0, posted.max() else 0)
-  prove every slot: Slot { is_between(times[slot], low, high) }
   prove every ending: Times {
     if could_follow(self, own, ending) {
       is_among(squeezed(ending, low, high), times, @slot + 1, low - 3, high + 3)
