@@ -25,9 +25,9 @@ percentages are rounded. "At best" is your finishing time if all the rest goes f
 
 ## The rules
 - **Bids.** Everyone starts with 15 points. Before each heat, everyone makes a sealed bid and pays
-  it. A higher bid starts later. Of equal bids, the rider who trails starts later, and then lots
-  decide. A computer rider who can't be caught bids 0, and in the last heat, one who can still catch
-  the leader bids more than usual. NOTES.md has the numbers.
+  it. A higher bid starts later. Of equal bids, the rider with fewer points starts later, and then
+  lots decide. A computer rider who can't be passed on points bids 0, and in the last heat, one who
+  can still catch the leader on points bids more than usual. NOTES.md has the numbers.
 - **A stretch.** Each heat has a fresh slope of six stretches. On each, pick the long rim (grip 3),
   the face (grip 2) or the short chute (grip 1), and either brake (speed -1) or gather (speed +1).
   Speed starts at 2 and stays from 1 to 5. The stretch takes its length at 6 + 2 × speed meters a
@@ -39,14 +39,17 @@ percentages are rounded. "At best" is your finishing time if all the rest goes f
   3 cinders (+1), 4 rubble (+2), 5 boulders (+3) and 6 a vent (+4). It stays for the whole heat.
 - **Ruts.** Every sled cuts a rut, even as it crashes. Each saves a second and adds 1 to the danger.
   A line holds three at most.
-- **Points.** Finishers score 30, 12, 6 and 2, and a tie goes to whoever posted the time first. The
-  most points after the last heat wins, and riders who are level share the title.
+- **Points.** Finishers score 30, 12, 6 and 2, and a tie goes to whoever posted the time first.
+  Whoever takes the 30 wins the heat.
+- **The standings.** Riders rank by points, and then by heats won. Whoever ranks first after the
+  last heat is the champion, and riders who are level on both share the title.
 - **The title line.** In the last heat, a line under each rider's start says what their run means,
   as in `Title: sure with 44s or less, alive with any finish.` A result is *sure* if it makes them
   champion whatever the riders still to come do, and *alive* if it does for something that those
   could do, supposing that they may crash or post any time at all. The line gives the worst result
   of each kind, but no time that's quicker than the slope allows. If there's none, it's `out of
   reach`. When your line ends with a time, a move whose "At best" is slower is marked `no title`.
+  Both allow for the tie-break, counting the last heat's own win.
 
 A computer rider works backward from the finish line to find its chance of making each time. It aims
 for the time that's most worth its risk, allowing for the riders still to come, and aims again at
@@ -80,44 +83,49 @@ These hold for every slope, roll and choice. Each says where its proof stops.
 - **What a computer rider knows.** There's no hidden hazard to know. It chooses before its dice are
   thrown, and can't draw on the generator to do so. It's given the slope as it stands, the times
   that were really posted, its own run, its true slot, its own temper and, in the last heat, the
-  points after the bids. It rides the move that it chose.
+  wins and the points after the bids. It rides the move that it chose.
 - **Going for the win.** If any move could still beat the best time, a computer rider chooses one
   that could, in the last heat too. That it picks the best of them is only tested.
 - **The title line.** Of the results that a rider can get, it offers as sure just those that make
   them champion whatever times the rest post, and as alive just those that could. It's worked out in
-  the last heat and no other, from the points after the bids and the times that were posted, and its
-  champion is whoever ends with the most points. Your menus are given the time that it ends with,
-  and the rule for `no title` is that "At best" is slower. The line's words, and that each mark is
-  printed beside its move, are only tested.
+  the last heat and no other, from the wins, the points after the bids and the times that were
+  posted, and its champion is whoever ends up ranked first. Your menus are given the time that it
+  ends with, and the rule for `no title` is that "At best" is slower. The line's words, and that
+  each mark is printed beside its move, are only tested.
 - **Title hopes.** In the last heat, if any move leaves a computer rider a result that's alive, so
   does the one that it chooses. That it has the greatest chance of the title is only tested.
 - **Times.** A finishing time is the sum of six stretches, each of which is the time on offer, plus
   2 seconds for a wobble. A rider has a time unless they crash. Each rider gets one run, and its
   time is the one that's posted and scored.
 - **The auction.** Riders go down in the auction's order. A higher bid starts later, and of equal
-  bids, the rider who trails. Your bid is the first one you give that you can afford. A computer
-  rider's is within the range that NOTES.md's rules give for the points before the auction. So it
-  never bids away a lead that can't be caught, or, when it trails in the last heat by 30 or less,
-  lets its own bid make that gap more than 30. Nobody bids more than they have. That the bids are
-  sealed and the lots are fair is only tested.
+  bids, the rider with fewer points. Your bid is the first one you give that you can afford. A
+  computer rider's is within the range that NOTES.md's rules give for the points before the auction.
+  So it never bids away a lead of 30 for each heat left, or, when it trails in the last heat by 30
+  or less, lets its own bid make that gap more than 30. Nobody bids more than they have. That the
+  bids are sealed, that the lots are fair and that wins never change the order is only tested.
 - **Points.** Finishers score 30, 12, 6 and 2 by their times, a tie goes to the earlier run, and a
   crash scores nothing. Over a heat that's played out, a rider's points change by exactly their
-  prize less their bid. Everyone starts with 15, points carry from heat to heat, and those with the
-  most rank first. The line that names the champion from the final points is only tested.
+  prize less their bid. Everyone starts with 15, and points carry from heat to heat.
+- **Wins.** Everyone starts with none. Over a heat that's played out, a rider who takes the 30
+  points gains one, and nobody else's change. They carry from heat to heat. That a win isn't shown
+  before its heat ends is only tested.
+- **Ranks.** A rider with more points always ranks higher, whatever the wins. Of two who are level
+  on points, the one with more wins ranks higher, and they share a rank just if their wins are level
+  too. The printed standings, and the line that names the champion, are only tested.
 
 No proof says that the game never panics. Indexes, sums and number ranges that the compiler can't
 show to be safe are checked at run time, and so is that a run isn't over when it's ridden.
 
 ## What's only tested
-test/referee.py shares no code with the game. It plays 300 whole contests of the built program, and
+test/referee.py shares no code with the game. It plays 304 whole contests of the built program, and
 keeps its own slope and scores.
-- **What's printed.** The referee checks the maps, menus, rolls, times, bids, results and standings,
-  and that lines fit in 80 columns. It works out each title line and mark for itself, and holds
-  their words against who became champion. The printed crash odds are also tried for every possible
-  risk.
+- **What's printed.** The referee checks the maps, menus, rolls, times, bids, results, standings
+  and last line, and that lines fit in 80 columns. It works out each title line and mark for itself,
+  and holds their words against who became champion. The printed crash odds are also tried for every
+  possible risk.
 - **The dice.** A throw gives each of the 216 rolls equally often. In whole contests, the three dice
   don't depend on each other, and one throw doesn't repeat in the next. These tests are statistical.
-- **Computer riders' judgment.** In 20 of the contests, and the last heats of 60 more, the referee
+- **Computer riders' judgment.** In 20 of the contests, and the last heats of 64 more, the referee
   works out each aim and move by the riders' own rule, from what had been printed so far, and every
   choice has to match. In drawn heats before the last, no rider passes over a safer move that's as
   good for every time that matters. In drawn last heats, no rider rates a worse result above a
