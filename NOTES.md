@@ -4,9 +4,9 @@
 **Should a computer rider's bid allow for the tie-break?** The owner kept the bids' rules when wins
 began to break ties, so they go by points alone. But they were made when drawing level was enough
 for a share of the title. A chaser in the last heat may bid until it trails by exactly 30, and then,
-with two wins fewer than the leader, has bid away its last hope. And a leader by exactly 30 for each
-heat left bids 0, though it can now be caught and beaten on wins. Rule 9 is taken to be about moves
-on the slope, and not bids.
+with two wins fewer than a leader who bids 0, has bid away its last hope. And a leader by exactly 30
+for each heat left bids 0, though it can now be caught and beaten on wins. Rule 9 is taken to be
+about moves on the slope, and not bids.
 
 SPEC.md is a short brief, so README.md has the rules that were chosen, and the owner has settled
 these six.
