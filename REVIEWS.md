@@ -1,0 +1,36 @@
+# Reviews
+
+## 2027-01-09, of 03d3b10
+**No bug found.**
+
+### What was tried
+- 8,000 contests of 1 to 8 heats, with a player who reads the menus and is bold, careful or as slow
+  as can be. All passed the checks in test/referee.py, which itself only plays four heats at random.
+  The riders' best play was checked in the last two heats of 1,143 of them. 136 titles were shared,
+  and 33 were settled on wins.
+- All 396,678 moves of computer riders in those contests, against each move that was safer and no
+  slower, without using the riders' own rule. That found only the first question below.
+- Bids that are negative, fractional, huge or too dear, CR LF, odd case and spacing, an arrow key
+  and Ctrl-D on a terminal, a last line with no end, a 300 MB line, closed input, a full disk, the
+  game piped into itself, and wrong or repeated options.
+- A contest of 5,000 heats, which took 8 s and kept to 80 columns.
+
+### For the owner to decide
+Each of these follows the rules as they're written. To see one, type its input a word to a line.
+1. **Should a computer rider try to wobble?** In the last heat it sometimes takes a riskier move
+   that's no quicker, since a wobble would put the best time out of reach and so free it from having
+   to chase that time. It does raise its chance of the title, but looks like a blunder. That was 42
+   moves in the 8,000 contests. With `--heats 2 --seed 5610` and `1 6 6 6 3 6 6 5 6`, Bruno is last
+   down and needs only a finish. At Ash Apron he takes chute brake (10s, 3/36 to crash) over face
+   brake (10s, no risk of a crash), for a title chance of 51% against 49%. He crashes, and loses the
+   title. Of the 532 riders who were last down and needed only a finish, 105 crashed.
+2. **Should a chaser's bid allow for the tie-break?** This is NOTES.md's open question, and it does
+   decide titles. With `--heats 3 --seed 317` and `9 4 2 5 4 5 3 20 2 2 1 4 2 3 0 6`, Tephra trails
+   by 27, bids 3 and is `out of reach` before anyone has finished. Tephra then wins the heat, draws
+   level on 46, and loses on wins. The question's other half seems harmless. In 594 last heats that
+   were set up with a leader by exactly 30, the leader was never caught, and crashed only 4 times.
+3. **Should a rider who trails by just over 30 bid at all?** The leader's own bid often brings the
+   gap within 30, and the rider's usual bid then puts it out of reach again. Computer riders lost
+   their last hope that way about 650 times in the 8,000 contests. With `--heats 2 --seed 1050` and
+   `5 4 2 3 4 3 5 6 4 5 4 4`, Bruno trails by 31 and bids 7, while the leader bids 3. He wins the
+   heat and ends on 32 against 49, so there it cost him a hope, and not the title itself.
