@@ -68,53 +68,50 @@ gives a 10%, 20% and so on to 90% chance of making. If no time has such a chance
 crash. It still gives a result that's alive at least 0.1%, and one that isn't sure at most 99.9%.
 
 ## What's proved
-These hold for every slope, roll and choice. Each says where its proof stops.
+These hold for every slope, roll and choice. They're about what the game works out. **The text that
+it prints, and how it reads what you type, are only tested.** That includes the odds and "At best"
+in a menu, the `too slow` and `no title` marks, the title line's words, the standings and the line
+that names the champion.
 - **The odds.** The odds of a crash, a wobble and a clean stretch are exactly the shares of the 216
-  rolls that end that way, and every move can come off cleanly. Each stretch is settled by a throw
-  of its own, with the three dice as they fell. Your move is ridden with the very sled and slope
-  that the last printed menu was drawn from. The menu's text and the fairness of a throw are only
+  rolls that end that way, and every move can come off cleanly. Your move is ridden at the speed and
+  on the slope that your last menu was made for. Each stretch gets its own throw of the dice, which
+  is used as it fell. That the dice are fair is only tested.
+- **The formulas.** Speed, time, danger and the outcome of a roll follow the rules above. The
+  numbers that go into them are only tested: lengths, bends, grip, what each ground adds, and which
+  ground a die gives.
+- **The slope.** A heat starts with no hazards or ruts. A sled exposes and ruts just the lines that
+  it rides, and exposed ground never changes. Each rider gets the slope as the last one left it. If
+  you don't start first, you're shown the map before your first move.
+- **What a computer rider knows.** There's no hidden hazard to know, and it can't look ahead at the
+  dice. It chooses from the slope as it stands, the times posted, its own run, its place in the
+  order and its taste for risk. In the last heat it also knows everyone's wins, and their points
+  after the bids. It rides the move that it chose.
+- **What a computer rider chooses.** If any move could still beat the best time, it chooses one that
+  could. In the last heat, if any move leaves it a hope of the title, so does the one that it
+  chooses. That it picks the best of those moves is only tested.
+- **The title line.** It's worked out in the last heat and no other. Of the results that a rider can
+  get, the sure ones are exactly those that leave them ranked first whatever the riders to come do,
+  and the alive ones are exactly those that could. That `no title` marks the right moves is only
   tested.
-- **The formulas** above for speed, time, danger and the outcome of a roll. The numbers for each
-  line's length and grip and for each ground, and which ground a die gives, are only tested.
-- **The slope.** A heat starts on a slope with no hazards or ruts, and only a rider's run adds any.
-  A ride exposes and ruts the line that was ridden and no other, and never changes exposed ground.
-  Each rider gets the slope as the last one left it, and if you don't start first, its map is
-  printed before your first move. The map's text is only tested.
-- **What a computer rider knows.** There's no hidden hazard to know. It chooses before its dice are
-  thrown, and can't draw on the generator to do so. It's given the slope as it stands, the times
-  that were really posted, its own run, its true slot, its own temper and, in the last heat, the
-  wins and the points after the bids. It rides the move that it chose.
-- **Going for the win.** If any move could still beat the best time, a computer rider chooses one
-  that could, in the last heat too. That it picks the best of them is only tested.
-- **The title line.** Of the results that a rider can get, it offers as sure just those that make
-  them champion whatever times the rest post, and as alive just those that could. It's worked out in
-  the last heat and no other, from the wins, the points after the bids and the times that were
-  posted, and its champion is whoever ends up ranked first. Your menus are given the time that it
-  ends with, and the rule for `no title` is that "At best" is slower. The line's words, and that
-  each mark is printed beside its move, are only tested.
-- **Title hopes.** In the last heat, if any move leaves a computer rider a result that's alive, so
-  does the one that it chooses. That it has the greatest chance of the title is only tested.
-- **Times.** A finishing time is the sum of six stretches, each of which is the time on offer, plus
-  2 seconds for a wobble. A rider has a time unless they crash. Each rider gets one run, and its
-  time is the one that's posted and scored.
-- **The auction.** Riders go down in the auction's order. A higher bid starts later, and of equal
-  bids, the rider with fewer points. Your bid is the first one you give that you can afford. A
-  computer rider's is within the range that NOTES.md's rules give for the points before the auction.
-  So it never bids away a lead of 30 for each heat left, or, when it trails in the last heat by 30
-  or less, lets its own bid make that gap more than 30. Nobody bids more than they have. That the
-  bids are sealed, that the lots are fair and that wins never change the order is only tested.
+- **Times.** A rider gets one run in a heat, and has a time unless they crash. That time is the sum
+  of their six stretches, with 2 seconds for each wobble, and it's the one that's scored.
+- **The starting order.** A higher bid starts later. Of equal bids, the rider with fewer points
+  does. That the lots are fair, and that wins never change the order, is only tested.
+- **Bids.** Nobody bids more than they have, and your bid is the first one you give that you can
+  afford. A computer rider bids within the range that NOTES.md gives. So it never bids away a lead
+  of 30 for each heat left, and if it trails by 30 or less before the last heat, its own bid never
+  makes that gap more than 30. It can still bid away its last hope, since drawing level can lose on
+  wins. That the bids are sealed is only tested.
 - **Points.** Finishers score 30, 12, 6 and 2 by their times, a tie goes to the earlier run, and a
-  crash scores nothing. Over a heat that's played out, a rider's points change by exactly their
-  prize less their bid. Everyone starts with 15, and points carry from heat to heat.
-- **Wins.** Everyone starts with none. Over a heat that's played out, a rider who takes the 30
-  points gains one, and nobody else's change. They carry from heat to heat. That a win isn't shown
-  before its heat ends is only tested.
+  crash scores nothing. Everyone starts with 15, and each finished heat changes a rider's points by
+  exactly their prize less their bid.
+- **Wins.** A rider's wins are exactly the number of finished heats in which they took the 30
+  points. That a win isn't shown before its heat ends is only tested.
 - **Ranks.** A rider with more points always ranks higher, whatever the wins. Of two who are level
-  on points, the one with more wins ranks higher, and they share a rank just if their wins are level
-  too. The printed standings, and the line that names the champion, are only tested.
+  on points, the one with more wins ranks higher. If their wins are level too, they share a rank.
 
-No proof says that the game never panics. Indexes, sums and number ranges that the compiler can't
-show to be safe are checked at run time, and so is that a run isn't over when it's ridden.
+It isn't proved that the game never stops with an internal error. Indexes, sums and other steps that
+the compiler can't show to be safe are checked as it runs.
 
 ## What's only tested
 test/referee.py shares no code with the game. It plays 304 whole contests of the built program, and
