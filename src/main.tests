@@ -113,3 +113,23 @@ test "quit, or the end of the input, leaves the game" with scenarios {
     expect not game.stdout.contains("Against")
   })
 }
+
+test "a word that's short of quit only gets a reminder, and the same question" with scenarios {
+  with_tool(() => {
+    game = run_command("--seed 12", input: "q\n4\n QU \nqui\n4\nQuit\n")
+    reminder = "Type quit in full to abandon the contest.\n"
+    at_bid = "Your bid? (0 to 15)\n" + reminder
+    at_move = "Your move? (1 to 6, or such as \"face brake\")\n" + reminder
+    expect game.stdout.count(at_bid) == 1 and game.stdout.count(at_move) == 2
+    expect game.stdout.replace(at_bid, "").replace(at_move, "")
+      == run_command("--seed 12", input: "4\n4\nquit\n").stdout
+    expect game.exit_code == 0 and game.stdout.ends_with("You shoulder your sled and walk down.\n")
+  })
+}
+
+test "the other requests may be cut short" with scenarios {
+  with_tool(() => {
+    expect run_command("--seed 12", input: "h\nm\ns\n").stdout
+      == run_command("--seed 12", input: "help\nmap\nstandings\n").stdout
+  })
+}
