@@ -17,6 +17,9 @@ type Contest { rng: random.Rng, input: io.Reader, standings: Standings }
 type Quit {}
 
 pub fn play(heats: Int, take rng: random.Rng, take input: io.Reader) {
+  // The contest is played to its end, unless the player chooses to leave.
+  claim if succeeds { screen.champions called or has_player_left() }
+
   // Points and wins carry from heat to heat, and the title is decided from them after the last.
   claim before Contest.play_heat(playing, _) { are_carried(playing.standings) }
   claim before screen.champions(table) {
@@ -42,6 +45,12 @@ pub fn play(heats: Int, take rng: random.Rng, take input: io.Reader) {
   }
 
   say(screen.champions(contest.standings))
+}
+
+// Whether the latest thing that was read is the whole word quit, or the end of the input.
+spec fn has_player_left() -> Bool {
+  last io.Reader.read_line returned line
+    and if line is some(bytes) { bytes.utf8_lossy().trim().lower_ascii() == "quit" }
 }
 
 // Whether these are the standings that the latest heat left, or 15 points each and no wins if there
@@ -366,6 +375,8 @@ spec fn is_fresh_throw(roll: Roll) -> Bool {
 
 // Asks until `parse` accepts a line, and answers any requests on the way.
 fn Contest.ask<T: Owned>(edit self, view: View, question: Str, parse: fn(Str) -> T?) -> T {
+  claim if fails Quit(_) { has_player_left() }
+
   loop {
     Console.print(question)
     bytes = @input.read_line() else fail Quit {}
