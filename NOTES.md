@@ -39,13 +39,16 @@ these six.
    that doesn't.
 10. A rider's wins are exactly the number of heats in which they took the 30 points.
 11. Wins never put a rider above one who has more points.
+12. Only typing `quit` in full, or ending my input, abandons my contest.
 
 ## Other rules that a player would notice
 - `quit`, or the end of the input, abandons the contest with no champion and exits with 0. Nothing
   is saved. Input that can't be read exits with 1, and a wrong option with 2.
 - A line that isn't a choice, or a bid that the player can't afford, is asked for again. It costs
   nothing and doesn't change the dice.
-- Words may be in either case, and may be cut short, as `q` for `quit`.
+- Words may be in either case, and all but `quit` may be cut short, as `h` for `help`. At any
+  prompt, `q`, `qu` and `qui` get `Type quit in full to abandon the contest.` and the same question
+  again, which costs nothing and doesn't change the dice.
 - Braking at speed 1 and gathering at speed 5 are allowed, and keep the speed as it is.
 - A computer rider's usual bid is at random within its own range, and never more than it has: Vesna
   2 to 6, Bruno 3 to 8 and Tephra 0 to 5. Bruno values a win well above its points, and Vesna a

@@ -9,7 +9,8 @@ of the slope.
     tmp/main --heats 1 --seed 5    # the same seed and the same choices give the same contest
 
 Type a bid, or a move as `6`, `chute gather` or `cg`. At any prompt you can also type `help`, `map`,
-`standings` or `quit`.
+`standings` or `quit`. Only `quit` has to be typed in full. A bare number is a bid as well as a
+move, so a move that you type ahead can be taken as the next heat's bid.
 
     Stretch 1: Ash Apron. Speed 2, clock 0s, 44s to beat.
        Move          Ground  Speed  Time  Crash         Wobble  At best
@@ -69,9 +70,11 @@ crash. It still gives a result that's alive at least 0.1%, and one that isn't su
 
 ## What's proved
 These hold for every slope, roll and choice. They're about what the game works out. **The text that
-it prints, and how it reads what you type, are only tested.** That includes the odds and "At best"
-in a menu, the `too slow` and `no title` marks, the title line's words, the standings and the line
-that names the champion.
+it prints, and how it reads your bids and moves, are only tested.** That includes the odds and "At
+best" in a menu, the `too slow` and `no title` marks, the title line's words, the standings and the
+line that names the champion.
+- **Leaving.** A contest is played to its end unless you type `quit` in full, or your input ends or
+  can't be read. That `quit` does leave is only tested.
 - **The odds.** The odds of a crash, a wobble and a clean stretch are exactly the shares of the 216
   rolls that end that way, and every move can come off cleanly. Your move is ridden at the speed and
   on the slope that your last menu was made for. Each stretch gets its own throw of the dice, which

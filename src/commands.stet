@@ -2,13 +2,15 @@
 import ./runs { Move, Pace, all_moves }
 import ./slope { Line }
 
-// These are understood at every prompt.
-pub type Request = help | map | standings | quit
+// These are understood at every prompt. Quitting can't be undone, so it takes the whole word.
+pub type Request = help | map | standings | quit | partial_quit
 
 pub fn parse_request(line: Str) -> Request? {
   word = line.trim().lower_ascii()
   if word == "?" { return :help }
-  Request.all.first_where(request => abbreviates(word, request.name))
+  if word == "quit" { return :quit }
+  if abbreviates(word, "quit") { return :partial_quit }
+  [Request.help, :map, :standings].first_where(request => abbreviates(word, request.name))
 }
 
 // Reads a number from the menu, or a line and a pace, as in "6", "chute gather", "c g" or "cg".

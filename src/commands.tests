@@ -3,7 +3,11 @@ test parse_request {
   "?"     => :help
   " MAP " => :map
   "s"     => :standings
-  "q"     => :quit
+  "Quit " => :quit
+  "q"     => :partial_quit
+  " QU "  => :partial_quit
+  "qui"   => :partial_quit
+  "p"     => none
   ""      => none
   "quite" => none
 }

@@ -387,6 +387,7 @@ fn Contest.ask<T: Owned>(edit self, view: View, question: Str, parse: fn(Str) ->
       some(:map) => Console.print(screen.map(view.course))
       some(:standings) => Console.print(screen.standings_table(@standings))
       some(:quit) => fail Quit {}
+      some(:partial_quit) => Console.print("Type quit in full to abandon the contest.")
       none =>
         Console.print("That isn't a choice here. You can also type help, map, standings or quit.")
     }

@@ -108,7 +108,7 @@ test "a refused bid costs nothing and doesn't change the dice" with scenarios {
 
 test "quit, or the end of the input, leaves the game" with scenarios {
   with_tool(() => {
-    game = run_command("", input: each("quit\n1\n", "0\nq\n1\n", "", "0"))
+    game = run_command("", input: each("quit\n1\n", "0\nQUIT\n1\n", "", "0"))
     expect game.exit_code == 0 and game.stdout.ends_with("walk down.\n")
     expect not game.stdout.contains("Against")
   })
