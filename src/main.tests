@@ -133,3 +133,29 @@ test "the other requests may be cut short" with scenarios {
       == run_command("--seed 12", input: "help\nmap\nstandings\n").stdout
   })
 }
+
+// What the game prints from the start of a heat, when these words are typed one to a line.
+fn from_heat(heat: Int, options: Str, words: Str) -> Text {
+  output = run_command(options, input: words.replace(" ", "\n")).stdout
+  output.cut_text("=== Heat {heat}").1 else panic("no such heat")
+}
+
+test "a distant rival keeps the hope that the leader's bid gives it" with scenarios {
+  with_tool(() => {
+    // Bruno has 42 points and a win, and Vesna has 9. The last word is a crash.
+    heat = from_heat(2, "--heats 2 --seed 53", "0 6 6 6 0 6")
+    expect heat.contains("""
+      Starts  Rider   Bid  Points left
+      1st     You       0           15
+      2nd     Vesna     0            9
+      3rd     Tephra    2           12
+      4th     Bruno     7           35
+      """)
+    expect heat.contains(
+      "--- Vesna: 2nd down, no time to beat ---\nTitle: alive with any finish.\n"
+    )
+
+    // With another heat to come, she makes her usual bid.
+    expect from_heat(2, "--heats 3 --seed 53", "0 6 6 6 0").contains("Vesna     6            3\n")
+  })
+}
