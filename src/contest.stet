@@ -184,6 +184,15 @@ fn Contest.auction(edit self, view: View, heats_left: HeatsLeft) -> List<Rider> 
       and bids_between(table, heats_left, bids, :tephra, 0, 5)
   }
 
+  // Whatever the others bid, a computer rider never bids away its last hope.
+  claim if succeeds and heats_left == 1 {
+    every rider: Rider {
+      if rider != :you and has_last_hope(@standings, rider, (old @standings).points(rider)) {
+        has_last_hope(@standings, rider, @standings.points(rider))
+      }
+    }
+  }
+
   claim if succeeds {
     last Standings.hold_auction returned order and order == result
   }
@@ -202,6 +211,15 @@ fn Contest.auction(edit self, view: View, heats_left: HeatsLeft) -> List<Rider> 
   order = @standings.hold_auction(bids, edit @rng)
   say(screen.starting_order(order, bids, @standings))
   order
+}
+
+// Whether the rider, if left with these points, would be a champion by winning the last heat while
+// the others crash.
+spec fn has_last_hope(table: Standings, rider: Rider, points: Int) -> Bool {
+  every other: Rider {
+    other == rider
+      or (table.points(other), table.wins(other)) <= (points + 30, table.wins(rider) + 1)
+  }
 }
 
 // Whether the rider's bid is one that a usual bid from `low` to `high` would lead to.
