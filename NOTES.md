@@ -40,6 +40,8 @@ these six.
 10. A rider's wins are exactly the number of heats in which they took the 30 points.
 11. Wins never put a rider above one who has more points.
 12. Only typing `quit` in full, or ending my input, abandons my contest.
+13. A computer rider never bids away its last hope. If winning the last heat while the others crash
+    would make it a champion had it bid 0, it still would.
 
 ## Other rules that a player would notice
 - `quit`, or the end of the input, abandons the contest with no champion and exits with 0. Nothing
@@ -55,7 +57,8 @@ these six.
   little.
 - A computer rider who leads everyone by at least 30 points for each heat left, counting this one,
   bids 0. In the last heat, one who trails the leader by 1 to 30 adds 4 to its usual bid, but bids
-  no more than 30 less that gap. Both go by the points before the auction.
+  no more than 30 less that gap. One who trails by more than 30 then bids 0. All of these go by the
+  points before the auction.
 - The title line is worked out once, at the top of the run, and the `no title` marks follow it. So a
   player who starts out of reach sees none, and one who can no longer make the time that their line
   ends with sees it on every move.

@@ -27,8 +27,9 @@ percentages are rounded. "At best" is your finishing time if all the rest goes f
 ## The rules
 - **Bids.** Everyone starts with 15 points. Before each heat, everyone makes a sealed bid and pays
   it. A higher bid starts later. Of equal bids, the rider with fewer points starts later, and then
-  lots decide. A computer rider who can't be passed on points bids 0, and in the last heat, one who
-  can still catch the leader on points bids more than usual. NOTES.md has the numbers.
+  lots decide. A computer rider who can't be passed on points bids 0. In the last heat, one who can
+  still catch the leader on points bids more than usual, and one who is further back bids 0.
+  NOTES.md has the numbers.
 - **A stretch.** Each heat has a fresh slope of six stretches. On each, pick the long rim (grip 3),
   the face (grip 2) or the short chute (grip 1), and either brake (speed -1) or gather (speed +1).
   Speed starts at 2 and stays from 1 to 5. The stretch takes its length at 6 + 2 × speed meters a

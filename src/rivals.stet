@@ -53,17 +53,17 @@ pub fn bid(
 
   // A contest can have so many heats that multiplying would overflow.
   if lead / top_prize >= heats_left { return 0 }
-  if heats_left == 1 and -top_prize <= lead < 0 {
-    min(min(usual + chaser_raise, top_prize + lead), points)
-  } else {
-    min(usual, points)
-  }
+  if heats_left > 1 or lead >= 0 { return min(usual, points) }
+
+  // A rider with nothing to spare bids 0, since the leader's own bid may yet bring them in reach.
+  spare = max(top_prize + lead, 0)
+  min(min(usual + chaser_raise, spare), points)
 }
 
 // The rule in NOTES.md, for a rider whose usual random bid is `usual`.
 pub spec fn bid_for(usual: Int, points: Int, lead: Int, heats_left: Int) -> Int {
   gap = -lead
-  if lead >= 30 * heats_left { return 0 }
+  if lead >= 30 * heats_left or (heats_left == 1 and gap > 30) { return 0 }
   min(if heats_left == 1 and 1 <= gap <= 30 { min(usual + 4, 30 - gap) } else { usual }, points)
 }
 

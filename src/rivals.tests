@@ -272,10 +272,15 @@ fn bid_ranges(points: [Points; 4], heats_left: HeatsLeft) -> List<(Int, Int)> {
 }
 
 test "in the last heat, a rider who can catch the leader bids more, and keeps the gap in reach" {
-  expect bid_ranges([50, 45, 26, 6], 1) == [(6, 10), (6, 6), (0, 5)]
-  expect bid_ranges([20, 72, 42, 30], 1) == [(0, 0), (0, 0), (0, 5)]
+  expect bid_ranges([50, 45, 26, 6], 1) == [(6, 10), (6, 6), (0, 0)]
+  expect bid_ranges([20, 72, 42, 30], 1) == [(0, 0), (0, 0), (0, 0)]
   expect bid_ranges([20, 20, 19, 3], 1) == [(2, 6), (7, 12), (3, 3)]
-  expect bid_ranges([20, 71, 42, 40], 1) == [(2, 6), (1, 1), (0, 5)]
+  expect bid_ranges([20, 71, 42, 40], 1) == [(2, 6), (1, 1), (0, 0)]
+}
+
+test "a rider who trails by more than 30 bids nothing, but only in the last heat" {
+  expect bid_ranges([50, 19, 10, 5], 1) == [(0, 0), (0, 0), (0, 0)]
+  expect bid_ranges([50, 19, 10, 5], 2) == [(2, 6), (3, 8), (0, 5)]
 }
 
 test "in any heat, a rider who can't be caught bids nothing" {

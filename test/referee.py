@@ -397,6 +397,9 @@ def check_rival_bid(rider, bid, points, heats_left):
     if -gap >= 30 * heats_left:
         assert bid == 0
         tally["bids by a rider who can't be caught"] += 1
+    elif heats_left == 1 and gap > 30:
+        assert bid == 0
+        tally["bids by a distant rider"] += 1
     elif heats_left == 1 and 1 <= gap <= 30:
         assert bid in [min(usual + 4, 30 - gap, points[rider]) for usual in BIDS[rider]]
         tally["bids to catch the leader"] += 1
@@ -508,6 +511,7 @@ assert tally["choices checked for best play"] > 1000
 assert tally["later starts by the player"] > 300 and tally["maps asked for"] > 300
 assert tally["standings asked for"] > 300 and tally["titles on heats won"] > 2
 assert tally["bids by a rider who can't be caught"] > 20 and tally["bids to catch the leader"] > 100
+assert tally["bids by a distant rider"] > 100
 assert tally["moves taken that were marked no title"] > 50
 assert tally["choices where only some moves kept a title hope"] > 100
 assert tally["choices for the title by the last rider"] > 100 and tally["choices for the title by others"] > 100
