@@ -159,3 +159,13 @@ test "a distant rival keeps the hope that the leader's bid gives it" with scenar
     expect from_heat(2, "--heats 3 --seed 53", "0 6 6 6 0").contains("Vesna     6            3\n")
   })
 }
+
+test "a chaser who would lose a tie on wins keeps a point in hand" with scenarios {
+  with_tool(() => {
+    // You have 46 points and 2 wins, and Bruno and Tephra 19 and none.
+    heat = from_heat(3, "--heats 3 --seed 317", "9 4 2 5 4 5 3 20 2 2 1 4 2 3 0")
+    expect heat.contains("Bruno     2           17\n")
+      and heat.contains("Tephra    2           17\n")
+    expect heat.contains("1st     You       0           46\n2nd     Vesna     0            6\n")
+  })
+}
