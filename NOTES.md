@@ -1,12 +1,7 @@
 # Notes
 
 ## Open questions about the spec
-**Should a computer rider's bid allow for the tie-break?** The owner kept the bids' rules when wins
-began to break ties, so they go by points alone. But they were made when drawing level was enough
-for a share of the title. A chaser in the last heat may bid until it trails by exactly 30, and then,
-with two wins fewer than a leader who bids 0, has bid away its last hope. And a leader by exactly 30
-for each heat left bids 0, though it can now be caught and beaten on wins. Rule 9 is taken to be
-about moves on the slope, and not bids.
+None.
 
 SPEC.md is a short brief, so README.md has the rules that were chosen, and the owner has settled
 these six.
@@ -57,8 +52,9 @@ these six.
   little.
 - A computer rider who leads everyone by at least 30 points for each heat left, counting this one,
   bids 0. In the last heat, one who trails the leader by 1 to 30 adds 4 to its usual bid, but bids
-  no more than 30 less that gap. One who trails by more than 30 then bids 0. All of these go by the
-  points before the auction.
+  no more than 30 less that gap. That limit is 29 less the gap, and never below 0, if even with this
+  heat's win it would have fewer wins than some rider who has the most points. One who trails by
+  more than 30 in the last heat bids 0. All of these go by the standings before the auction.
 - The title line is worked out once, at the top of the run, and the `no title` marks follow it. So a
   player who starts out of reach sees none, and one who can no longer make the time that their line
   ends with sees it on every move.
@@ -76,5 +72,6 @@ these six.
   both share a rank, and are listed in the order You, Vesna, Bruno, Tephra.
 - The last line adds "on heats won" just when a sole champion is level on points with someone else.
 - The title line, its marks and a computer rider's chance of the title allow for the tie-break,
-  counting the last heat's own win. Bids and the starting order never go by wins.
+  counting the last heat's own win. Of the bids, only a chaser's limit does, and the starting order
+  never goes by wins.
 - The game's lines fit in 80 columns.

@@ -103,9 +103,9 @@ line that names the champion.
   does. That the lots are fair, and that wins never change the order, is only tested.
 - **Bids.** Nobody bids more than they have, and your bid is the first one you give that you can
   afford. A computer rider bids within the range that NOTES.md gives. So it never bids away a lead
-  of 30 for each heat left, and if it trails by 30 or less before the last heat, its own bid never
-  makes that gap more than 30. It can still bid away its last hope, since drawing level can lose on
-  wins. That the bids are sealed is only tested.
+  of 30 for each heat left. Nor does its bid in the last heat cost it its last hope, whatever the
+  others bid: if winning that heat while they crash would make it a champion had it bid 0, it still
+  would. That the bids are sealed is only tested.
 - **Points.** Finishers score 30, 12, 6 and 2 by their times, a tie goes to the earlier run, and a
   crash scores nothing. Everyone starts with 15, and each finished heat changes a rider's points by
   exactly their prize less their bid.

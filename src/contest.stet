@@ -202,7 +202,7 @@ fn Contest.auction(edit self, view: View, heats_left: HeatsLeft) -> List<Rider> 
   var bids: Bids = [0; rider_count]
   for rider in Rider.all {
     bids[Int(rider)] = if rivals.temper_of(rider) is some(temper) {
-      rivals.bid(temper, @standings.points(rider), @standings.lead(rider), heats_left, edit @rng)
+      rivals.bid(temper, @standings, rider, heats_left, edit @rng)
     } else {
       @player_bid(view)
     }
@@ -231,11 +231,9 @@ spec fn bids_between(
   low: Int,
   high: Int,
 ) -> Bool {
-  points = table.points(rider)
-  lead = table.lead(rider)
-  rivals.bid_for(low, points, lead, heats_left)
+  rivals.bid_for(low, table, rider, heats_left)
     <= bids[Int(rider)]
-    <= rivals.bid_for(high, points, lead, heats_left)
+    <= rivals.bid_for(high, table, rider, heats_left)
 }
 
 fn Contest.player_bid(edit self, view: View) -> Points {

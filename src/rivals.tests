@@ -1,7 +1,8 @@
 import ./dice { Roll }
 import ./runs { all_moves }
 import ./samples {
-  CloseTotal, close_totals, dunes_run, ridden_slope, sample_slope, sure_roll, totals_of,
+  CloseTotal, close_totals, dunes_run, ridden_slope, sample_slope, standings_of, sure_roll,
+  totals_of,
 }
 
 // Rides with perfect luck, and returns the time and the chance of getting down with those moves.
@@ -247,22 +248,28 @@ test "Bruno values a win well above its points, Vesna a little, and Tephra no mo
 
 test "a rider with few points bids what they have" (seed: Int) {
   var rng = random.new(seed)
-  expect bid(:reckless, 1, 0, 4, edit rng) == 1
-  expect bid(:reckless, 0, 0, 4, edit rng) == 0
-  expect 3 <= bid(:reckless, 100, 0, 4, edit rng) <= 8
+  expect bid(:reckless, standings_of([1; 4], [0; 4]), :bruno, 4, edit rng) == 1
+  expect bid(:reckless, standings_of([0; 4], [0; 4]), :bruno, 4, edit rng) == 0
+  expect 3 <= bid(:reckless, standings_of([100; 4], [0; 4]), :bruno, 4, edit rng) <= 8
 }
 
-// The lowest and highest bids of Vesna, Bruno and Tephra. The player's points come first.
+// For bids in which wins play no part.
 fn bid_ranges(points: [Points; 4], heats_left: HeatsLeft) -> List<(Int, Int)> {
-  // Wins play no part in a bid.
-  table = samples.standings_of(points, each([0, 0, 0, 0], [3, 0, 1, 2], [0, 3, 2, 1]))
+  bid_ranges_with(points, each([0, 0, 0, 0], [3, 0, 1, 2], [0, 3, 2, 1]), heats_left)
+}
+
+// The lowest and highest bids of Vesna, Bruno and Tephra. The player's score comes first.
+fn bid_ranges_with(
+  points: [Points; 4],
+  wins: [standings.Wins; 4],
+  heats_left: HeatsLeft,
+) -> List<(Int, Int)> {
+  table = standings_of(points, wins)
   var rng = random.new(1), ranges = List<(Int, Int)>()
   for rider in Rider.all {
     temper = temper_of(rider) else continue
     var bids = List<Int>()
-    for _ in 0..200 {
-      bids.push(bid(temper, table.points(rider), table.lead(rider), heats_left, edit rng))
-    }
+    for _ in 0..200 { bids.push(bid(temper, table, rider, heats_left, edit rng)) }
 
     bids.sort()
     ranges.push((bids[0], bids[199]))
@@ -272,10 +279,29 @@ fn bid_ranges(points: [Points; 4], heats_left: HeatsLeft) -> List<(Int, Int)> {
 }
 
 test "in the last heat, a rider who can catch the leader bids more, and keeps the gap in reach" {
-  expect bid_ranges([50, 45, 26, 6], 1) == [(6, 10), (6, 6), (0, 0)]
+  wins: [standings.Wins; 4] = each([0, 0, 0, 0], [1, 3, 0, 2])
+  expect bid_ranges_with([50, 45, 26, 6], wins, 1) == [(6, 10), (6, 6), (0, 0)]
   expect bid_ranges([20, 72, 42, 30], 1) == [(0, 0), (0, 0), (0, 0)]
   expect bid_ranges([20, 20, 19, 3], 1) == [(2, 6), (7, 12), (3, 3)]
   expect bid_ranges([20, 71, 42, 40], 1) == [(2, 6), (1, 1), (0, 0)]
+}
+
+// Vesna has no wins. Bruno has 50 points and 1 win, and the player has 50 too.
+fn vesna_bids(points: Points, your_wins: standings.Wins) -> (Int, Int) {
+  // Tephra has the most wins, but doesn't lead on points.
+  bid_ranges_with([50, points, 50, 49], [your_wins, 0, 1, 3], 1)[0]
+}
+
+test vesna_bids {
+  40, 2 => (6, 10)
+  22, 2 => (1, 1)
+  21, 2 => (0, 0)
+  20, 2 => (0, 0)
+  19, 2 => (0, 0)
+  22, 1 => (2, 2)
+  21, 1 => (1, 1)
+  20, 1 => (0, 0)
+  19, 1 => (0, 0)
 }
 
 test "a rider who trails by more than 30 bids nothing, but only in the last heat" {
@@ -292,7 +318,7 @@ test "in any heat, a rider who can't be caught bids nothing" {
 
 test "a bid of nothing doesn't change the dice that follow" (seed: Int) {
   var safe = random.new(seed), level = random.new(seed)
-  _ = bid(:steady, 100, 60, 2, edit safe)
-  _ = bid(:steady, 100, 0, 2, edit level)
+  _ = bid(:steady, standings_of([40, 100, 40, 40], [0; 4]), :vesna, 2, edit safe)
+  _ = bid(:steady, standings_of([100; 4], [0; 4]), :vesna, 2, edit level)
   expect dice.throw(edit safe) == dice.throw(edit level)
 }

@@ -126,6 +126,11 @@ pub fn Standings.lead(self, rider: Rider) -> Int {
   @points(rider) - most
 }
 
+// The score of whoever ranks first.
+pub fn Standings.best_score(self) -> Score {
+  max(max(@scores[0], @scores[1]), max(@scores[2], @scores[3]))
+}
+
 // Riders who are level on both points and wins share a rank.
 pub fn Standings.rank(self, rider: Rider) -> Int {
   claim (result == 1) == @is_first(rider)

@@ -392,7 +392,7 @@ def check_run(slope, rider, slot, text, posted, race, checks_best_play):
     return sum(splits), summary
 
 
-def check_rival_bid(rider, bid, points, heats_left):
+def check_rival_bid(rider, bid, points, wins, heats_left):
     gap = max(total for other, total in points.items() if other != rider) - points[rider]
     if -gap >= 30 * heats_left:
         assert bid == 0
@@ -401,7 +401,11 @@ def check_rival_bid(rider, bid, points, heats_left):
         assert bid == 0
         tally["bids by a distant rider"] += 1
     elif heats_left == 1 and 1 <= gap <= 30:
-        assert bid in [min(usual + 4, 30 - gap, points[rider]) for usual in BIDS[rider]]
+        leaders = [other for other in points if points[other] == max(points.values())]
+        loses_tie = any(wins[rider] + 1 < wins[leader] for leader in leaders)
+        limit = max(29 - gap, 0) if loses_tie else 30 - gap
+        assert bid in [min(usual + 4, limit, points[rider]) for usual in BIDS[rider]]
+        tally["bids held down by the tie-break"] += loses_tie and bid == 29 - gap
         tally["bids to catch the leader"] += 1
     else:
         assert bid in [min(usual, points[rider]) for usual in BIDS[rider]]
@@ -420,7 +424,7 @@ def check_heat(heat, points, wins, heats_left, checks_best_play):
     for rider, bid, left in bids:
         assert int(bid) <= points[rider]
         if rider in BIDS:
-            check_rival_bid(rider, int(bid), points_before, heats_left)
+            check_rival_bid(rider, int(bid), points_before, wins, heats_left)
         points[rider] -= int(bid)
         assert points[rider] == int(left)
 
@@ -511,7 +515,7 @@ assert tally["choices checked for best play"] > 1000
 assert tally["later starts by the player"] > 300 and tally["maps asked for"] > 300
 assert tally["standings asked for"] > 300 and tally["titles on heats won"] > 2
 assert tally["bids by a rider who can't be caught"] > 20 and tally["bids to catch the leader"] > 100
-assert tally["bids by a distant rider"] > 100
+assert tally["bids by a distant rider"] > 100 and tally["bids held down by the tie-break"] > 5
 assert tally["moves taken that were marked no title"] > 50
 assert tally["choices where only some moves kept a title hope"] > 100
 assert tally["choices for the title by the last rider"] > 100 and tally["choices for the title by others"] > 100
