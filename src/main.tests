@@ -169,3 +169,22 @@ test "a chaser who would lose a tie on wins keeps a point in hand" with scenario
     expect heat.contains("1st     You       0           46\n2nd     Vesna     0            6\n")
   })
 }
+
+test "of two last moves at the same odds, a rival takes the quicker" with scenarios {
+  with_tool(() => {
+    heat = from_heat(1, "--heats 2 --seed 106906", "15")
+    expect heat.contains(
+      "Glass Gully   62s  chute brake   ? ash      10/216       1  1+1   wobble\n"
+    )
+    expect heat.contains("Vesna: 10 + 12 + 8 + 9 + 13 + 10 = 62s")
+  })
+}
+
+test "a rival whose time doesn't matter still takes the better move" with scenarios {
+  with_tool(() => {
+    heat = from_heat(2, "--seed 12", "0 cg cg cg cg cg cg ".repeat(2))
+    (_, some(run)) =
+      heat.cut_text("--- Bruno: 4th down, no time to beat ---\n") else panic("Bruno isn't last")
+    expect run.lines()[4].starts_with("Ash Apron") and run.lines()[4].contains("face brake")
+  })
+}
