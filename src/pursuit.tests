@@ -1,6 +1,6 @@
 import ./forecast { Chance }
 import ./runs { Move }
-import ./samples { dunes_run, ridden_slope }
+import ./samples { apron_run, dunes_run, ridden_slope }
 
 // A rider whose title only needs a finish.
 fn any_finish() -> Forecast {
@@ -21,11 +21,37 @@ test percent_at_the_dunes {
   none, :rim => "94"
 }
 
+test "a rider's chances don't count on an outclassed move further down" {
+  (course, run) = apron_run()
+  pursuit = Pursuit.new(course, Chances.new(course), 43, any_finish())
+  [face, chute] = [slope.Line.face, :chute].map(line => {
+    attempt = runs.attempt(course, 1, run.speed, Move { line, pace: :brake })
+    pursuit.gain_with(1, attempt, attempt.risk.odds(), run.clock())
+  }) else panic("not two gains")
+
+  expect pursuit.gain_from(1, run.speed, run.clock()) == face < chute
+}
+
 fn plain_earliest(course: Slope, at: Int, speed: Speed, move: Move) -> Int {
   attempt = runs.attempt(course, at, speed, move)
   if at == 5 { return attempt.seconds }
   rest = all_moves.map(next => plain_earliest(course, at + 1, attempt.speed, next)).sorted()
   attempt.seconds + rest[0]
+}
+
+// Each of these is better when it's lower.
+fn flaws(attempt: Attempt) -> [Int; 3] {
+  odds = attempt.risk.odds()
+  [attempt.seconds, odds.crash, odds.crash + odds.wobble]
+}
+
+fn is_plainly_worse(course: Slope, at: Int, speed: Speed, move: Move) -> Bool {
+  own = runs.attempt(course, at, speed, move)
+  all_moves.map(other => runs.attempt(course, at, speed, other)).any(other => {
+    (at == 5 or other.speed == own.speed)
+      and flaws(other) != flaws(own)
+      and [0, 1, 2].all(kind => flaws(other)[kind] <= flaws(own)[kind])
+  })
 }
 
 // Searches forward through every move that's allowed and every outcome, and counts crashes too.
@@ -42,6 +68,8 @@ fn plain_chance(
   winning = all_moves.filter(move => clock + plain_earliest(course, at, speed, move) < best)
   var most = 0
   for move in all_moves.filter(move => winning.is_empty() or winning.has(move)) {
+    if is_plainly_worse(course, at, speed, move) { continue }
+
     attempt = runs.attempt(course, at, speed, move)
     odds = attempt.risk.odds()
     clean = plain_chance(course, forecast, best, at + 1, attempt.speed, clock + attempt.seconds)

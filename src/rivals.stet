@@ -140,6 +140,11 @@ pub fn decide(view: View, run: Run, temper: Temper) -> Decision uses nothing {
     }
   }
 
+  // No other move is plainly better, whatever the rider is riding for.
+  claim every move: Move {
+    not runs.outclasses(view.course, run.at(), run.speed, move, result.move)
+  }
+
   // The move can make the aim, which before the last heat takes the lead if anything can.
   claim if result.aim is :time(aim) { can_beat(view.course, run, result.move, aim + 1) }
   claim if view.totals is none and time_to_beat(view.times) is some(best) {

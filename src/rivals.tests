@@ -1,8 +1,8 @@
 import ./dice { Roll }
 import ./runs { all_moves }
 import ./samples {
-  CloseTotal, close_totals, dunes_run, ridden_slope, sample_slope, standings_of, sure_roll,
-  totals_of,
+  CloseTotal, apron_run, close_totals, dunes_run, ridden_slope, sample_slope, standings_of,
+  sure_roll, totals_of,
 }
 
 // Rides with perfect luck, and returns the time and the chance of getting down with those moves.
@@ -191,30 +191,7 @@ test "a rider doesn't dawdle into a forced dash" {
 }
 
 test "a rider doesn't court a wobble to be let off chasing the best time" {
-  var course = Slope.new([
-    slope.Site.ember_elbow,
-    :ash_apron,
-    :the_kiln,
-    :devils_hook,
-    :long_scoria,
-    :pumice_flat,
-  ])
-  for _ in 0..3 {
-    course.cut(0, :chute, :ash)
-    course.cut(2, :chute, :ash)
-  }
-
-  course.cut(1, :face, :ash)
-  course.cut(1, :face, :ash)
-  course.cut(1, :chute, :rubble)
-  course.cut(3, :face, :vent)
-  course.cut(3, :chute, :boulders)
-  course.cut(4, :chute, :ash)
-  course.cut(5, :chute, :boulders)
-  var run = Run.new()
-  _ = run.ride(edit course, Move { line: :face, pace: :gather }, sure_roll)
-
-  // Face brake is as quick as chute brake and leaves the same speed, but can't crash.
+  (course, run) = apron_run()
   for best in 30..=slowest_time {
     view = View { course, times: [best, none, none, none], slot: 3, totals: needs_a_finish }
     expect decide(view, run, :reckless).move != Move { line: :chute, pace: :brake }

@@ -53,6 +53,24 @@ pub fn attempt(course: Slope, at: StretchIndex, entry_speed: Speed, move: Move) 
   }
 }
 
+// Whether the first move is no slower than the second, no likelier to crash and at least as likely
+// to be clean, and is better in one of those. Both have to leave the same speed, except at the end.
+pub fn outclasses(
+  course: Slope,
+  at: StretchIndex,
+  speed: Speed,
+  first: Move,
+  second: Move,
+) -> Bool {
+  (one, other) = (attempt(course, at, speed, first), attempt(course, at, speed, second))
+  (odds, other_odds) = (one.risk.odds(), other.risk.odds())
+  (one.speed == other.speed or at == stretch_count - 1)
+    and one.seconds <= other.seconds
+    and odds.crash <= other_odds.crash
+    and odds.clean >= other_odds.clean
+    and (one.seconds < other.seconds or odds != other_odds)
+}
+
 fn speed_after(speed: Speed, pace: Pace) -> Speed {
   match pace {
     :brake => max(speed - 1, 1)

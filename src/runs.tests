@@ -54,3 +54,29 @@ test "every move on every site stays within its ranges, however deep the ruts" {
     for line in Line.all { course.cut(0, line, :vent) }
   }
 }
+
+test "a move is outclassed by one that's better in some way and worse in none" {
+  (face, chute) = (Move { line: :face, pace: :brake }, Move { line: :chute, pace: :brake })
+  var course = sample_slope()
+
+  // At speed 1 neither the face nor the rim can crash, and the face is quicker and always clean.
+  course.cut(0, :face, :ash)
+  expect outclasses(course, 0, 1, face, crawl)
+
+  // With a second rut it's quicker still, but wobbles more than the rim.
+  course.cut(0, :face, :ash)
+  expect not outclasses(course, 0, 1, face, crawl) and not outclasses(course, 0, 1, crawl, face)
+
+  // At speed 3 the face and the chute both take 10s, and the face is safer.
+  course.cut(0, :chute, :rubble)
+  expect outclasses(course, 0, 3, face, chute)
+  expect not outclasses(course, 0, 3, chute, face) and not outclasses(course, 0, 3, face, face)
+}
+
+test "a move that leaves another speed only outclasses on the last stretch" {
+  // From speed 3 these have the same odds, and take 8s and 9s.
+  course = Slope.new([Site.glass_gully; stretch_count])
+  (quick, slow) = (Move { line: :chute, pace: :brake }, Move { line: :rim, pace: :gather })
+  at = each(0..stretch_count)
+  expect outclasses(course, at, 3, quick, slow) == (at == 5)
+}

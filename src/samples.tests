@@ -47,6 +47,29 @@ pub fn dunes_run() -> (Slope, Run) {
   (course, run)
 }
 
+// A rider at speed 3 with Ash Apron, the second stretch, to come. There face brake is as quick as
+// chute brake, and can't crash. But the chute is likelier to wobble, which puts 42s out of reach.
+pub fn apron_run() -> (Slope, Run) {
+  var course =
+    Slope.new([Site.ember_elbow, :ash_apron, :the_kiln, :devils_hook, :long_scoria, :pumice_flat])
+  for _ in 0..3 {
+    course.cut(0, :chute, :ash)
+    course.cut(2, :chute, :ash)
+  }
+
+  course.cut(1, :face, :ash)
+  course.cut(1, :face, :ash)
+  course.cut(1, :chute, :rubble)
+  course.cut(3, :face, :vent)
+  course.cut(3, :chute, :boulders)
+  course.cut(4, :chute, :ash)
+  course.cut(5, :chute, :boulders)
+  var run = Run.new()
+  _ = run.ride(edit course, Move { line: :face, pace: :gather }, sure_roll)
+
+  (course, run)
+}
+
 pub fn totals_of(points: [Points; 4], wins: [Wins; 4] = [0; 4]) -> Totals {
   var totals: Totals = [Score { points: 0 }; 4]
   for slot in 0..4 {

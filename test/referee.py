@@ -90,6 +90,21 @@ class Slope:
         """Returns how many of the 216 rolls end each way."""
         return count_outcomes(self.attempt(at, speed, line, pace)[2], self.ground.get((at, line)))
 
+    def sound_moves(self, at, speed):
+        """Returns the moves that no other outclasses."""
+        offers = {}
+        for move in MOVES:
+            new_speed, seconds, _ = self.attempt(at, speed, *move)
+            odds = self.odds(at, speed, *move)
+            offers[move] = at == 5 or new_speed, (seconds, odds["crash"], -odds["clean"])
+        return [
+            move for move, (leaves, flaws) in offers.items()
+            if not any(
+                other_leaves == leaves and others != flaws and all(a <= b for a, b in zip(others, flaws))
+                for other_leaves, others in offers.values()
+            )
+        ]
+
     def earliest(self, at, speed):
         """Returns the least time to the finish after each move, by trying all that could follow."""
         @functools.cache
@@ -173,13 +188,13 @@ class Race:
 
 def title_chances(slope, title_chance, best, at, speed, clock):
     """Returns the chance of the title after each move that's allowed, over a common denominator."""
-    earliest = functools.cache(slope.earliest)
+    earliest, sound_moves = functools.cache(slope.earliest), functools.cache(slope.sound_moves)
 
     @functools.cache
     def by_move(at, speed, clock):
         winning = [move for move, rest in earliest(at, speed).items() if best and clock + rest < best]
         chances = {}
-        for move in winning or MOVES:
+        for move in set(winning or MOVES) & set(sound_moves(at, speed)):
             new_speed, seconds, _ = slope.attempt(at, speed, *move)
             odds = slope.odds(at, speed, *move)
             chances[move] = (
@@ -309,7 +324,7 @@ def check_best_play(slope, rider, slot, posted, race, at, speed, clock, aim, mov
 
     possible = [time for time in TIMES[clock:] if chance(at, speed, time - clock) > 0]
     aims = [time for time in possible if all(time < other for other in posted)] or possible
-    moves, title_aims = MOVES, {}
+    moves, title_aims = slope.sound_moves(at, speed), {}
 
     # In the last heat the title comes first, and the usual rule only chooses among level moves.
     if race:
@@ -351,6 +366,9 @@ def check_run(slope, rider, slot, text, posted, race, checks_best_play):
             assert move == MOVES[int(re.search(r"^> (\d)\nYou take", told, re.M)[1]) - 1]
         else:
             assert told.startswith(slope.site[at]) and ("?" in told) == is_new_ground
+            sound = slope.sound_moves(at, speed)
+            assert move in sound
+            tally["choices where some moves were outclassed"] += len(sound) < 6
             if checks_best_play:
                 shown = re.search(r" (?:(\d+)s|any) ", told)[1]
                 aim = int(shown) if shown else "any"
@@ -512,6 +530,7 @@ for seed in [*range(CONTESTS), *SEEDS_SETTLED_BY_WINS]:
 print(dict(tally))
 assert tally["choices where only some moves could win"] > 1000
 assert tally["choices checked for best play"] > 1000
+assert tally["choices where some moves were outclassed"] > 1000
 assert tally["later starts by the player"] > 300 and tally["maps asked for"] > 300
 assert tally["standings asked for"] > 300 and tally["titles on heats won"] > 2
 assert tally["bids by a rider who can't be caught"] > 20 and tally["bids to catch the leader"] > 100
