@@ -37,6 +37,7 @@ these six.
 12. Only typing `quit` in full, or ending my input, abandons my contest.
 13. A computer rider never bids away its last hope. If winning the last heat while the others crash
     would make it a champion had it bid 0, it still would.
+14. A computer rider never takes an outclassed move.
 
 ## Other rules that a player would notice
 - `quit`, or the end of the input, abandons the contest with no champion and exits with 0. Nothing

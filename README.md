@@ -59,10 +59,15 @@ every stretch. Before the last heat, while it can still beat the best time, it o
 that do. Its run is printed with each aim, and a `?` there marks ground that it chose without having
 seen it.
 
+It never takes an outclassed move, in any heat, though you may. One move *outclasses* another when
+it's no slower, no likelier to crash and at least as likely to be clean, and is better in at least
+one of those. Both must also leave the sled at the same speed, except on the last stretch.
+
 In the last heat it takes the move with the greatest chance of the title, and its aim is the time
 that does most for the title, or `any` if any finish will do. While any move could beat the best
-time it still chooses one that could, and its chances allow for that on later stretches too. Between
-moves that are level for the title, or once that's certain or lost, it chooses as in any other heat.
+time it still chooses one that could. Its chances allow for that on later stretches too, and for
+taking no outclassed move there. Between moves that are level for the title, or once that's certain
+or lost, it chooses as in any other heat.
 
 The last rider down uses exact chances. An earlier one supposes that **each rider still to come is
 as likely to crash as to post each of nine times:** the quickest that the slope, as it's known now,
@@ -92,7 +97,8 @@ line that names the champion.
   after the bids. It rides the move that it chose.
 - **What a computer rider chooses.** If any move could still beat the best time, it chooses one that
   could. In the last heat, if any move leaves it a hope of the title, so does the one that it
-  chooses. That it picks the best of those moves is only tested.
+  chooses. It never chooses a move that the game counts as outclassed. Which moves those are, and
+  that it picks the best of the rest, are only tested.
 - **The title line.** It's worked out in the last heat and no other. Of the results that a rider can
   get, the sure ones are exactly those that leave them ranked first whatever the riders to come do,
   and the alive ones are exactly those that could. That `no title` marks the right moves is only
@@ -128,8 +134,9 @@ keeps its own slope and scores.
   don't depend on each other, and one throw doesn't repeat in the next. These tests are statistical.
 - **Computer riders' judgment.** In 20 of the contests, and the last heats of 64 more, the referee
   works out each aim and move by the riders' own rule, from what had been printed so far, and every
-  choice has to match. In drawn heats before the last, no rider passes over a safer move that's as
-  good for every time that matters. In drawn last heats, no rider rates a worse result above a
-  better one. Their usual bids cover their ranges, and no bid depends on yours.
+  choice has to match. In every contest it checks that none of their moves is outclassed. In drawn
+  heats before the last, no rider passes over a safer move that's as good for every time that
+  matters. In drawn last heats, no rider rates a worse result above a better one. Their usual bids
+  cover their ranges, and no bid depends on yours.
 - **Reading what you type,** that a mistake or a request changes nothing, that the printed seed
   replays the contest, and the exit codes.

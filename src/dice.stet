@@ -67,6 +67,8 @@ pub fn Risk.odds(self) -> Odds {
   claim result.crash == rolls_ending_in(self, :crash)
   claim result.wobble == rolls_ending_in(self, :wobble)
   claim result.clean == rolls_ending_in(self, :clean)
+  claim result.crash >= 0 and result.wobble >= 0
+  claim result.clean + result.wobble + result.crash == roll_count
 
   // No move is hopeless.
   claim result.clean > 0

@@ -13,6 +13,7 @@ pub type Pursuit { forecast: Forecast, gains: List<Int> }
 
 // `best` is the time to beat. A rider has to choose a move that can beat it while there is one, so
 // the other moves are left out, and a slow start that would force a dash is worth only that dash.
+// Outclassed moves are left out too, since the rider won't take those either.
 pub fn Pursuit.new(
   course: Slope,
   chances: Chances,
@@ -24,6 +25,8 @@ pub fn Pursuit.new(
   for at in reverse 0..stretch_count {
     for speed in 1..=top_speed {
       for move in all_moves {
+        if runs.is_outclassed(course, at, speed, move) { continue }
+
         attempt = runs.attempt(course, at, speed, move)
         odds = attempt.risk.odds()
         for clock in 0..=at * slowest_split {

@@ -79,6 +79,20 @@ pub proof fn slower_is_easier_to_beat(course: Slope, run: Run, move: Move, time:
   flat_out_is_quickest(course, run.at() + 1, attempt(course, run.at(), run.speed, move).speed)
 }
 
+pub proof fn outclassing_beats_as_much(
+  course: Slope,
+  run: Run,
+  better: Move,
+  move: Move,
+  time: Int,
+) {
+  require not run.is_over() and runs.outclasses(course, run.at(), run.speed, better, move)
+  claim if can_beat(course, run, move, time) { can_beat(course, run, better, time) }
+
+  flat_out_is_quickest(course, run.at() + 1, attempt(course, run.at(), run.speed, move).speed)
+  flat_out_is_quickest(course, run.at() + 1, attempt(course, run.at(), run.speed, better).speed)
+}
+
 type Progress = Int where 0 <= it <= stretch_count
 
 // The time to the finish for a rider who always gathers speed on the quickest line.

@@ -168,13 +168,18 @@ pub fn decide(view: View, run: Run, temper: Temper) -> Decision uses nothing {
   Decision { move, aim }
 }
 
-// The moves that could still make the time `latest`, and that keep any hope of the title. The same
-// moves can do both, since each only asks for a time.
+// The moves that could still make the time `latest`, keep any hope of the title, and aren't
+// outclassed. There's always one, since the first two only ask for a time, and a move can make any
+// time that one it outclasses can.
 fn allowed_moves(view: View, run: Run, outlook: Outlook?, latest: Int) -> List<Move> {
   require not run.is_over()
   proved require is_outlook_of(view, run, outlook), is_beatable(view.course, run, latest + 1)
   claim not result.is_empty()
   claim every move in result { can_beat(view.course, run, move, latest + 1) }
+  claim every move in result, other: Move {
+    not runs.outclasses(view.course, run.at(), run.speed, other, move)
+  }
+
   claim if view.race() is some(race) {
     every move in result, other: Move {
       if keeps_hope(race, view.course, run, other) { keeps_hope(race, view.course, run, move) }
@@ -199,7 +204,9 @@ fn allowed_moves(view: View, run: Run, outlook: Outlook?, latest: Int) -> List<M
     }
   }
 
-  reach.moves_that_can_beat(view.course, run, cutoff + 1)
+  in_time = reach.moves_that_can_beat(view.course, run, cutoff + 1)
+  proof a_sound_move_is_as_quick(view.course, run, in_time[0], cutoff + 1)
+  in_time.filter(move => not runs.is_outclassed(view.course, run.at(), run.speed, move))
 }
 
 // Whether, after this move, a crash or some finish could still make the rider champion.

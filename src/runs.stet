@@ -71,6 +71,12 @@ pub fn outclasses(
     and (one.seconds < other.seconds or odds != other_odds)
 }
 
+pub fn is_outclassed(course: Slope, at: StretchIndex, speed: Speed, move: Move) -> Bool {
+  claim result == any other: Move { outclasses(course, at, speed, other, move) }
+
+  all_moves.any(other => outclasses(course, at, speed, other, move))
+}
+
 fn speed_after(speed: Speed, pace: Pace) -> Speed {
   match pace {
     :brake => max(speed - 1, 1)

@@ -1,5 +1,8 @@
-// Why a move that can make the title line's last time keeps any hope that another move keeps.
+// Why a move that can make the title line's last time keeps any hope that another move keeps, and
+// why leaving out the outclassed moves puts no time out of reach.
 part of rivals
+
+import ../dice
 
 proof fn deadline_keeps_hope(
   race: Race,
@@ -25,5 +28,35 @@ proof fn deadline_keeps_hope(
   prove earliest <= cutoff
   prove if outlook.alive is not none {
     title.meets(earliest, outlook.alive) and is_alive(race, earliest)
+  }
+}
+
+// Whether some move that nothing outclasses could finish in less than `time`.
+spec fn has_sound_move(course: Slope, run: Run, time: Int) -> Bool {
+  require not run.is_over()
+
+  any move: Move {
+    can_beat(course, run, move, time) and every other: Move {
+      not runs.outclasses(course, run.at(), run.speed, other, move)
+    }
+  }
+}
+
+// This is lower for a move than for any that it outclasses, so they can't go round in a circle.
+spec fn drawbacks(attempt: runs.Attempt) -> Int {
+  odds = attempt.risk.odds()
+  attempt.seconds + odds.crash + (dice.roll_count - odds.clean)
+}
+
+proof fn a_sound_move_is_as_quick(course: Slope, run: Run, move: Move, time: Int) {
+  require not run.is_over()
+  decreases drawbacks(runs.attempt(course, run.at(), run.speed, move))
+  claim if can_beat(course, run, move, time) { has_sound_move(course, run, time) }
+
+  spec found =
+    runs.all_moves.first_where(other => runs.outclasses(course, run.at(), run.speed, other, move))
+  if found is some(better) {
+    reach.outclassing_beats_as_much(course, run, better, move, time)
+    a_sound_move_is_as_quick(course, run, better, time)
   }
 }
