@@ -163,7 +163,8 @@ test last_line {
   [50, 30, 20, 50], [2, 1, 0, 1] => "You are the champion of the Cinders, on heats won!"
   [50, 50, 50, 50], [0, 0, 0, 1] => "Tephra is the champion of the Cinders, on heats won."
   [40, 40, 52, 31], [1, 0, 3, 0] => "Bruno is the champion of the Cinders."
-  [50, 50, 50, 50], [1, 1, 1, 1] => "You and Vesna and Bruno and Tephra share the title."
+  [50, 50, 50, 50], [1, 1, 1, 1] => "You, Vesna, Bruno and Tephra share the title."
+  [50, 40, 50, 50], [1, 1, 1, 1] => "You, Bruno and Tephra share the title."
 }
 
 test "wins don't make up for a point" {
