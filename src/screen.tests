@@ -167,6 +167,18 @@ test last_line {
   [50, 40, 50, 50], [1, 1, 1, 1] => "You, Bruno and Tephra share the title."
 }
 
+test "whoever shares the title is named in order, with commas, and an and before the last" {
+  points: [standings.Points; 4] = [each(40, 50), each(40, 50), each(40, 50), each(40, 50)]
+  line = last_line(points, [1; 4])
+  names = Rider.all.filter(rider => points[Int(rider)] == points.max()).map(rider => rider.title)
+  match names {
+    [a, b] => expect line == "{a} and {b} share the title."
+    [a, b, c] => expect line == "{a}, {b} and {c} share the title."
+    [a, b, c, d] => expect line == "{a}, {b}, {c} and {d} share the title."
+    else => expect not line.contains("share")
+  }
+}
+
 test "wins don't make up for a point" {
   table = standings_of([58, 35, 57, 35], [1, 1, 2, 0])
   expect standings_table(table) == """

@@ -486,7 +486,7 @@ def check_heat(heat, points, wins, heats_left, checks_best_play):
 def last_line(points, wins):
     champions = [rider for rider in points if riders_above(rider, points, wins) == 0]
     if len(champions) > 1:
-        return f"{' and '.join(champions)} share the title."
+        return f"{', '.join(champions[:-1])} and {champions[-1]} share the title."
     why = ", on heats won" * (list(points.values()).count(max(points.values())) > 1)
     if champions == ["You"]:
         return f"You are the champion of the Cinders{why}!"
