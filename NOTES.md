@@ -72,6 +72,8 @@ these six.
 - Of riders who are level on points, the one with more wins ranks higher. Those who are level on
   both share a rank, and are listed in the order You, Vesna, Bruno, Tephra.
 - The last line adds "on heats won" just when a sole champion is level on points with someone else.
+- A shared title has commas between the names, and "and" before the last alone, as in `You, Bruno
+  and Tephra share the title.`
 - The title line, its marks and a computer rider's chance of the title allow for the tie-break,
   counting the last heat's own win. Of the bids, only a chaser's limit does, and the starting order
   never goes by wins.

@@ -271,7 +271,11 @@ pub fn champions(table: Standings) -> Text {
   match leaders {
     [:you] => "You are the champion of the Cinders{tie_break(table, :you)}!"
     [rider] => "{rider.title} is the champion of the Cinders{tie_break(table, rider)}."
-    else => "{leaders.map(rider => rider.title).join(" and ")} share the title."
+    else => {
+      names = leaders.map(rider => rider.title)
+      last = names.size - 1
+      "{names[..last].join(", ")} and {names[last]} share the title."
+    }
   }
 }
 
