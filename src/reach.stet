@@ -90,7 +90,6 @@ pub proof fn outclassing_beats_as_much(
   claim if can_beat(course, run, move, time) { can_beat(course, run, better, time) }
 
   flat_out_is_quickest(course, run.at() + 1, attempt(course, run.at(), run.speed, move).speed)
-  flat_out_is_quickest(course, run.at() + 1, attempt(course, run.at(), run.speed, better).speed)
 }
 
 type Progress = Int where 0 <= it <= stretch_count
