@@ -6,6 +6,14 @@ fn with_tool(scene: fn()) { scenarios.run(main, autostart: false, scene) }
 // Bids nothing and crawls down the rim. Whatever a crash leaves over is refused at the next bid.
 fn careful_heats(count: Int) -> Text { ("0\n" + "rim brake\n".repeat(6)).repeat(count) }
 
+// What the game prints from the start of a heat, when these words are typed one to a line.
+fn from_heat(heat: Int, options: Str, words: Str) -> Text {
+  output = run_command(options, input: words.replace(" ", "\n")).stdout
+  output.cut_text("=== Heat {heat}").1 else panic("no such heat")
+}
+
+// --- The contest and its options ---
+
 test "a contest has four heats and a champion" with scenarios {
   with_tool(() => {
     game = run_command("--seed 1", input: careful_heats(4))
@@ -14,6 +22,101 @@ test "a contest has four heats and a champion" with scenarios {
     expect game.stdout.contains("champion of the Cinders")
   })
 }
+
+test "a contest needs at least one heat" with scenarios {
+  with_tool(() => {
+    expect run_command("--heats 0").exit_code == 2
+    expect run_command("--heats 1", input: careful_heats(1)).stdout.contains("Standings")
+  })
+}
+
+test "nobody starts with a win, and one only counts from the end of its heat" with scenarios {
+  with_tool(() => {
+    input = "standings\n15\nstandings\n" + "rim brake\n".repeat(6)
+    [start, during, after] = run_command("--seed 3", input).stdout.split_text("Wins\n").list()[1..]
+      else panic("not three tables")
+    expect start.starts_with("""
+      1st  You            15     0
+      1st  Vesna          15     0
+      1st  Bruno          15     0
+      1st  Tephra         15     0
+      """)
+    expect start.contains("Bruno: 9 + 8 + 11 + 9 + 6 + 14 = 57s, into the lead")
+    expect during.lines().first_items(4).all(row => row.ends_with("     0"))
+    expect after.starts_with("1st  Bruno") and after.lines()[0].ends_with("     1")
+  })
+}
+
+test "a title line follows each start line of the last heat, and a lone heat is a last heat"
+    with scenarios {
+  with_tool(() => {
+    heats = each(1, 2)
+    output = run_command("--seed 3 --heats {heats}", input: careful_heats(heats)).stdout
+    (earlier, some(last)) = output.cut_text("=== Heat {heats}") else panic("no last heat")
+    expect not earlier.contains("Title:")
+    expect last.count("Title:") == 4 and last.count(" ---\nTitle: ") == 4
+    if heats == 1 {
+      expect last.contains("You: 1st down, no time to beat ---\nTitle: alive even with a crash.\n")
+    }
+  })
+}
+
+// --- Typing ---
+
+test "requests and mistakes don't use up a move or change the dice" with scenarios {
+  with_tool(() => {
+    plain = run_command("--seed 1", input: "0\n" + "1\n".repeat(6)).stdout
+    chatty =
+      run_command("--seed 1", input: "0\nhelp\nmap\nstandings\n\n7\n" + "1\n".repeat(6)).stdout
+    expect chatty.contains("THE ROLL")
+      and chatty.contains("THE TITLE")
+      and chatty.contains("no title")
+      and chatty.contains("broken by heats won")
+    expect chatty.count("Standings") == 2
+    expect chatty.count("That isn't a choice") == 2
+    expect chatty.cut_text("Against").1 == plain.cut_text("Against").1
+  })
+}
+
+test "a refused bid costs nothing and doesn't change the dice" with scenarios {
+  with_tool(() => {
+    plain = run_command("--seed 1", input: careful_heats(4)).stdout
+    refused = run_command("--seed 1", input: "16\n-1\nlots\nmap\n" + careful_heats(4)).stdout
+    expect plain.cut_text("Points left").1 is some(rest) and refused.ends_with(rest)
+  })
+}
+
+test "the other requests may be cut short" with scenarios {
+  with_tool(() => {
+    expect run_command("--seed 12", input: "h\nm\ns\n").stdout
+      == run_command("--seed 12", input: "help\nmap\nstandings\n").stdout
+  })
+}
+
+// --- Leaving ---
+
+test "quit, or the end of the input, leaves the game" with scenarios {
+  with_tool(() => {
+    game = run_command("", input: each("quit\n1\n", "0\nQUIT\n1\n", "", "0"))
+    expect game.exit_code == 0 and game.stdout.ends_with("walk down.\n")
+    expect not game.stdout.contains("Against")
+  })
+}
+
+test "a word that's short of quit only gets a reminder, and the same question" with scenarios {
+  with_tool(() => {
+    game = run_command("--seed 12", input: "q\n4\n QU \nqui\n4\nQuit\n")
+    reminder = "Type quit in full to abandon the contest.\n"
+    at_bid = "Your bid? (0 to 15)\n" + reminder
+    at_move = "Your move? (1 to 6, or such as \"face brake\")\n" + reminder
+    expect game.stdout.count(at_bid) == 1 and game.stdout.count(at_move) == 2
+    expect game.stdout.replace(at_bid, "").replace(at_move, "")
+      == run_command("--seed 12", input: "4\n4\nquit\n").stdout
+    expect game.exit_code == 0 and game.stdout.ends_with("You shoulder your sled and walk down.\n")
+  })
+}
+
+// --- Bidding ---
 
 test "a bid has to be affordable, and the highest starts last" with scenarios {
   with_tool(() => {
@@ -45,101 +148,6 @@ test "bids are sealed, so yours doesn't change a computer rider's" with scenario
   })
 }
 
-test "a contest needs at least one heat" with scenarios {
-  with_tool(() => {
-    expect run_command("--heats 0").exit_code == 2
-    expect run_command("--heats 1", input: careful_heats(1)).stdout.contains("Standings")
-  })
-}
-
-test "a title line follows each start line of the last heat, and a lone heat is a last heat"
-    with scenarios {
-  with_tool(() => {
-    heats = each(1, 2)
-    output = run_command("--seed 3 --heats {heats}", input: careful_heats(heats)).stdout
-    (earlier, some(last)) = output.cut_text("=== Heat {heats}") else panic("no last heat")
-    expect not earlier.contains("Title:")
-    expect last.count("Title:") == 4 and last.count(" ---\nTitle: ") == 4
-    if heats == 1 {
-      expect last.contains("You: 1st down, no time to beat ---\nTitle: alive even with a crash.\n")
-    }
-  })
-}
-
-test "requests and mistakes don't use up a move or change the dice" with scenarios {
-  with_tool(() => {
-    plain = run_command("--seed 1", input: "0\n" + "1\n".repeat(6)).stdout
-    chatty =
-      run_command("--seed 1", input: "0\nhelp\nmap\nstandings\n\n7\n" + "1\n".repeat(6)).stdout
-    expect chatty.contains("THE ROLL")
-      and chatty.contains("THE TITLE")
-      and chatty.contains("no title")
-      and chatty.contains("broken by heats won")
-    expect chatty.count("Standings") == 2
-    expect chatty.count("That isn't a choice") == 2
-    expect chatty.cut_text("Against").1 == plain.cut_text("Against").1
-  })
-}
-
-test "nobody starts with a win, and one only counts from the end of its heat" with scenarios {
-  with_tool(() => {
-    input = "standings\n15\nstandings\n" + "rim brake\n".repeat(6)
-    [start, during, after] = run_command("--seed 3", input).stdout.split_text("Wins\n").list()[1..]
-      else panic("not three tables")
-    expect start.starts_with("""
-      1st  You            15     0
-      1st  Vesna          15     0
-      1st  Bruno          15     0
-      1st  Tephra         15     0
-      """)
-    expect start.contains("Bruno: 9 + 8 + 11 + 9 + 6 + 14 = 57s, into the lead")
-    expect during.lines().first_items(4).all(row => row.ends_with("     0"))
-    expect after.starts_with("1st  Bruno") and after.lines()[0].ends_with("     1")
-  })
-}
-
-test "a refused bid costs nothing and doesn't change the dice" with scenarios {
-  with_tool(() => {
-    plain = run_command("--seed 1", input: careful_heats(4)).stdout
-    refused = run_command("--seed 1", input: "16\n-1\nlots\nmap\n" + careful_heats(4)).stdout
-    expect plain.cut_text("Points left").1 is some(rest) and refused.ends_with(rest)
-  })
-}
-
-test "quit, or the end of the input, leaves the game" with scenarios {
-  with_tool(() => {
-    game = run_command("", input: each("quit\n1\n", "0\nQUIT\n1\n", "", "0"))
-    expect game.exit_code == 0 and game.stdout.ends_with("walk down.\n")
-    expect not game.stdout.contains("Against")
-  })
-}
-
-test "a word that's short of quit only gets a reminder, and the same question" with scenarios {
-  with_tool(() => {
-    game = run_command("--seed 12", input: "q\n4\n QU \nqui\n4\nQuit\n")
-    reminder = "Type quit in full to abandon the contest.\n"
-    at_bid = "Your bid? (0 to 15)\n" + reminder
-    at_move = "Your move? (1 to 6, or such as \"face brake\")\n" + reminder
-    expect game.stdout.count(at_bid) == 1 and game.stdout.count(at_move) == 2
-    expect game.stdout.replace(at_bid, "").replace(at_move, "")
-      == run_command("--seed 12", input: "4\n4\nquit\n").stdout
-    expect game.exit_code == 0 and game.stdout.ends_with("You shoulder your sled and walk down.\n")
-  })
-}
-
-test "the other requests may be cut short" with scenarios {
-  with_tool(() => {
-    expect run_command("--seed 12", input: "h\nm\ns\n").stdout
-      == run_command("--seed 12", input: "help\nmap\nstandings\n").stdout
-  })
-}
-
-// What the game prints from the start of a heat, when these words are typed one to a line.
-fn from_heat(heat: Int, options: Str, words: Str) -> Text {
-  output = run_command(options, input: words.replace(" ", "\n")).stdout
-  output.cut_text("=== Heat {heat}").1 else panic("no such heat")
-}
-
 test "a distant rival keeps the hope that the leader's bid gives it" with scenarios {
   with_tool(() => {
     // Bruno has 42 points and a win, and Vesna has 9. The last word is a crash.
@@ -169,6 +177,8 @@ test "a chaser who would lose a tie on wins keeps a point in hand" with scenario
     expect heat.contains("1st     You       0           46\n2nd     Vesna     0            6\n")
   })
 }
+
+// --- How the rivals ride ---
 
 test "of two last moves at the same odds, a rival takes the quicker" with scenarios {
   with_tool(() => {
