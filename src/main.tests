@@ -1,14 +1,19 @@
 // These tests run the real main on a simulated machine.
-import server/scenarios { run_command }
+import server/scenarios { CommandResult, run_command }
 
 fn with_tool(scene: fn()) { scenarios.run(main, autostart: false, scene) }
 
 // Bids nothing and crawls down the rim. Whatever a crash leaves over is refused at the next bid.
 fn careful_heats(count: Int) -> Text { ("0\n" + "rim brake\n".repeat(6)).repeat(count) }
 
+// Types these words one to a line.
+fn play_words(options: Str, words: Str) -> CommandResult {
+  run_command(options, input: words.replace(" ", "\n") + "\n")
+}
+
 // What the game prints from the start of a heat, when these words are typed one to a line.
 fn from_heat(heat: Int, options: Str, words: Str) -> Text {
-  output = run_command(options, input: words.replace(" ", "\n")).stdout
+  output = play_words(options, words).stdout
   output.cut_text("=== Heat {heat}").1 else panic("no such heat")
 }
 
@@ -27,6 +32,48 @@ test "a contest needs at least one heat" with scenarios {
   with_tool(() => {
     expect run_command("--heats 0").exit_code == 2
     expect run_command("--heats 1", input: careful_heats(1)).stdout.contains("Standings")
+  })
+}
+
+test "an operand is refused, and no contest starts" with scenarios {
+  with_tool(() => {
+    game = run_command("--seed 5 extra")
+    expect game.exit_code == 2 and game.stdout == "" and game.stderr.contains("operands")
+  })
+}
+
+// --- Scores and the title ---
+
+test "if everyone crashes, nobody scores or wins, and the bids stay paid" with scenarios {
+  with_tool(() => {
+    expect from_heat(1, "--heats 1 --seed 85", "0 6 6 6").ends_with("""
+           Rider   Run                     Points
+      out  You     crashed at Sulfur Bend      +0
+      out  Vesna   crashed at Long Scoria      +0
+      out  Tephra  crashed at Long Scoria      +0
+      out  Bruno   crashed at Sulfur Bend      +0
+
+           Standings  Points  Wins
+      1st  You            15     0
+      2nd  Vesna          12     0
+      2nd  Tephra         12     0
+      4th  Bruno           7     0
+
+      You are the champion of the Cinders!
+
+      """)
+  })
+}
+
+test "of two equal times, the first takes the 30 points and the win" with scenarios {
+  with_tool(() => {
+    heat = from_heat(1, "--heats 1 --seed 15", "0 6 6 6 6 6 6")
+    expect heat.contains("--- You: 1st down") and heat.contains("= 49s, but a tie isn't enough.\n")
+    expect heat.contains("""
+      1st  You     6 + 14 + 11 + 6 + 7 + 5 = 49s     +30
+      2nd  Vesna   4 + 11 + 10 + 6 + 9 + 9 = 49s     +12
+      """)
+    expect heat.contains("1st  You            45     1\n2nd  Vesna          21     0\n")
   })
 }
 
@@ -61,7 +108,48 @@ test "a title line follows each start line of the last heat, and a lone heat is 
   })
 }
 
+test "the moves that can't make the title line's time are marked" with scenarios {
+  with_tool(() => {
+    heat = from_heat(1, "--heats 1 --seed 5", "4")
+    expect heat.contains("""
+      1st     Tephra    2           13
+      2nd     You       4           11
+      3rd     Vesna     4           11
+      4th     Bruno     7            8
+      """)
+    expect heat.contains("Tephra: 5 + 6 + 6 + 8 + 9 + 6 = 40s")
+    expect heat.contains("--- You: 2nd down, 40s to beat ---\nTitle: alive with 39s or less.\n")
+    expect heat.contains("""
+      1  rim brake     ?              1   14s   1/216   0.5%    4.2%  44s no title
+      2  rim gather    ?              3   10s  10/216   4.6%   12.0%  36s
+      3  face brake    ?              1   12s   4/216   1.9%    7.4%  42s no title
+      4  face gather   ?              3    8s  20/216   9.3%   17.6%  34s
+      5  chute brake   cinders |      1    7s    1/36   2.8%   13.9%  37s
+      6  chute gather  cinders |      3    4s    6/36  16.7%   25.0%  30s
+      Your move?
+      """)
+  })
+}
+
 // --- Typing ---
+
+test "case, spacing and line ends make no difference" with scenarios {
+  with_tool(() => {
+    expect run_command("--heats 1 --seed 5", input: "BID 4\r\n Chute  G\r\n?\r\nfb")
+      == play_words("--heats 1 --seed 5", "4 6 help 3")
+  })
+}
+
+test "a move that's typed after a crash is taken as the next heat's bid" with scenarios {
+  with_tool(() => {
+    output = play_words("--heats 2 --seed 12", "4 4 4 4 4").stdout
+    (first, some(second)) = output.cut_text("=== Heat 2") else panic("no second heat")
+    expect first.contains("You       4           11\n") and first.count("You take the face") == 3
+    expect first.contains("You: crashed at The Kiln.\n")
+    expect second.contains("Your bid? (0 to 11)\n")
+      and second.contains("You       4            7\n")
+  })
+}
 
 test "requests and mistakes don't use up a move or change the dice" with scenarios {
   with_tool(() => {
@@ -103,6 +191,18 @@ test "quit, or the end of the input, leaves the game" with scenarios {
   })
 }
 
+test "quitting in the middle of a run ends the contest there" with scenarios {
+  with_tool(() => {
+    game = play_words("--heats 1 --seed 5", "4 6 quit 6")
+    expect game.exit_code == 0 and game.stdout.count("You take the") == 1
+    expect game.stdout.contains("Stretch 2:") and game.stdout.count("Your move?") == 2
+    expect game.stdout.ends_with("\"face brake\")\n\nYou shoulder your sled and walk down.\n")
+    for unseen in ["--- Vesna", "--- Bruno", "Standings", "champion"] {
+      expect not game.stdout.contains(unseen)
+    }
+  })
+}
+
 test "a word that's short of quit only gets a reminder, and the same question" with scenarios {
   with_tool(() => {
     game = run_command("--seed 12", input: "q\n4\n QU \nqui\n4\nQuit\n")
@@ -124,6 +224,17 @@ test "a bid has to be affordable, and the highest starts last" with scenarios {
     expect output.contains("You can't bid 16.") and output.contains("You can't bid -1.")
     expect output.contains("4th     You      15            0\n")
     expect output.contains("--- You: 4th down")
+  })
+}
+
+test "a player with no points can only bid 0" with scenarios {
+  with_tool(() => {
+    output = play_words("--heats 2 --seed 106906", "15 6 6 1 0").stdout
+    (first, some(second)) = output.cut_text("=== Heat 2") else panic("no second heat")
+    expect first.contains("You: crashed at")
+    expect second.contains("Your bid? (0 to 0)\nYou can't bid 1.\nYour bid? (0 to 0)\n\nStarts")
+    expect second.contains("1st     You       0            0\n")
+    expect second.contains("--- You: 1st down, no time to beat ---\nTitle: out of reach.\n")
   })
 }
 
