@@ -10,6 +10,8 @@ fn scarred_slope() -> Slope {
   course
 }
 
+// --- The map and the menu ---
+
 test "the map shows lengths, bends, exposed ground and ruts" {
   expect map(scarred_slope()) == """
        Stretch              Rim     Face         Chute
@@ -34,6 +36,26 @@ test "the menu shows each move's odds, and marks those that can't win" {
     5  chute brake   vent |      1   13s   6/36  16.7%   25.0%  52s too slow
     6  chute gather  vent |      3    9s  15/36  41.7%   30.6%  42s
     """
+}
+
+test "for every risk, the printed odds are the share of rolls that crash" {
+  risk = Risk {
+    difficulty: each(-2..=8),
+    ground: each(none, Ground.ash, :cinders, :rubble, :boulders, :vent),
+  }
+
+  var crashes = 0
+  for ground in 1..=6 {
+    for first in 1..=6 {
+      for second in 1..=6 {
+        if risk.outcome(Roll { ground, first, second }) == :crash { crashes += 1 }
+      }
+    }
+  }
+
+  shown = crash_odds(risk)
+  [top, bottom] = shown.split('/').filter_map(part => part.to_int()) else panic("not a fraction")
+  expect top * 216 == crashes * bottom
 }
 
 // The player is last down. Vesna crashed, Bruno posted 44s and Tephra 50s.
@@ -63,6 +85,8 @@ test "a move that could take the lead but not the title is marked too" {
   expect rows[7].ends_with("42s no title")
 }
 
+// --- A run ---
+
 fn line_for(sure: Need?, alive: Need?) -> Text { title_line(Outlook { sure, alive }) }
 
 test line_for {
@@ -75,28 +99,6 @@ test line_for {
   :time(44), :nothing  => "Title: sure with 44s or less, alive even with a crash."
   none, :time(43)      => "Title: alive with 43s or less."
   none, :nothing       => "Title: alive even with a crash."
-}
-
-test "the rules fit in 80 columns" { expect rules.lines().all(line => line.size <= 80) }
-
-test "for every risk, the printed odds are the share of rolls that crash" {
-  risk = Risk {
-    difficulty: each(-2..=8),
-    ground: each(none, Ground.ash, :cinders, :rubble, :boulders, :vent),
-  }
-
-  var crashes = 0
-  for ground in 1..=6 {
-    for first in 1..=6 {
-      for second in 1..=6 {
-        if risk.outcome(Roll { ground, first, second }) == :crash { crashes += 1 }
-      }
-    }
-  }
-
-  shown = crash_odds(risk)
-  [top, bottom] = shown.split('/').filter_map(part => part.to_int()) else panic("not a fraction")
-  expect top * 216 == crashes * bottom
 }
 
 test "a run is told roll by roll" {
@@ -127,22 +129,7 @@ test "a finish is set against the time to beat, and a tie doesn't take the lead"
     == "Bruno: 10 + 5 + 10 + 5 + 4 + 9 = 43s, {verdict}"
 }
 
-test "the widest menu and map fit in 80 columns" {
-  var course = Slope.new([each(slope.Site.all); stretch_count])
-  for at in 0..stretch_count {
-    for _ in 0..slope.max_ruts { course.cut(at, :chute, :boulders) }
-  }
-
-  // Crawling makes for the longest times, and gathering speed for the longest odds.
-  move = Move { line: :rim, pace: each(runs.Pace.all) }
-  var view = View { course, times: [100, none, none, none], slot: 3 }, run = Run.new()
-  while not run.is_over() {
-    expect menu(view, run).lines().all(line => line.size <= 80)
-    expect menu(view, run, 40).lines().all(line => line.size <= 80)
-    _ = run.ride(edit view.course, move, sure_roll)
-    expect map(view.course).lines().all(line => line.size <= 80)
-  }
-}
+// --- The standings ---
 
 test "of riders who are level on points, the one with more wins is listed higher" {
   expect standings_table(standings_of([40, 52, 52, 31], [1, 1, 2, 0])) == """
@@ -154,15 +141,47 @@ test "of riders who are level on points, the one with more wins is listed higher
     """
 }
 
+test "wins don't make up for a point" {
+  expect standings_table(standings_of([58, 35, 57, 35], [1, 1, 2, 0])) == """
+         Standings  Points  Wins
+    1st  You            58     1
+    2nd  Bruno          57     2
+    3rd  Vesna          35     1
+    4th  Tephra         35     0
+    """
+}
+
+test "riders who are level on points and wins share a rank" {
+  expect standings_table(standings_of([45, 45, 44, 45], [1, 1, 2, 0])) == """
+         Standings  Points  Wins
+    1st  You            45     1
+    1st  Vesna          45     1
+    3rd  Tephra         45     0
+    4th  Bruno          44     2
+    """
+}
+
+// --- The last line ---
+
 fn last_line(points: [standings.Points; 4], wins: [standings.Wins; 4]) -> Text {
   champions(standings_of(points, wins))
 }
 
 test last_line {
+  // A lead on points wins, whatever the wins.
+  [15, 15, 40, 15], [0, 0, 0, 0] => "Bruno is the champion of the Cinders."
+  [40, 40, 52, 31], [1, 0, 3, 0] => "Bruno is the champion of the Cinders."
+  [45, 15, 40, 15], [0, 0, 0, 0] => "You are the champion of the Cinders!"
+  [58, 35, 57, 35], [1, 1, 2, 0] => "You are the champion of the Cinders!"
+
+  // Wins break a tie on points.
   [40, 52, 52, 31], [1, 1, 2, 0] => "Bruno is the champion of the Cinders, on heats won."
   [50, 30, 20, 50], [2, 1, 0, 1] => "You are the champion of the Cinders, on heats won!"
   [50, 50, 50, 50], [0, 0, 0, 1] => "Tephra is the champion of the Cinders, on heats won."
-  [40, 40, 52, 31], [1, 0, 3, 0] => "Bruno is the champion of the Cinders."
+
+  // Those who are level on both share the title.
+  [40, 15, 40, 15], [0, 0, 0, 0] => "You and Bruno share the title."
+  [45, 45, 44, 45], [1, 1, 2, 0] => "You and Vesna share the title."
   [50, 50, 50, 50], [1, 1, 1, 1] => "You, Vesna, Bruno and Tephra share the title."
   [50, 40, 50, 50], [1, 1, 1, 1] => "You, Bruno and Tephra share the title."
 }
@@ -179,36 +198,23 @@ test "whoever shares the title is named in order, with commas, and an and before
   }
 }
 
-test "wins don't make up for a point" {
-  table = standings_of([58, 35, 57, 35], [1, 1, 2, 0])
-  expect standings_table(table) == """
-         Standings  Points  Wins
-    1st  You            58     1
-    2nd  Bruno          57     2
-    3rd  Vesna          35     1
-    4th  Tephra         35     0
-    """
-  expect champions(table) == "You are the champion of the Cinders!"
-}
+// --- Width ---
 
-test "riders who are level on points and wins share a rank and the title" {
-  table = standings_of([45, 45, 44, 45], [1, 1, 2, 0])
-  expect standings_table(table) == """
-         Standings  Points  Wins
-    1st  You            45     1
-    1st  Vesna          45     1
-    3rd  Tephra         45     0
-    4th  Bruno          44     2
-    """
-  expect champions(table) == "You and Vesna share the title."
-}
+test "the rules fit in 80 columns" { expect rules.lines().all(line => line.size <= 80) }
 
-test "riders who are level at the end share the title" {
-  var table = Standings.new()
-  table.award(:bruno, 25)
-  expect champions(table) == "Bruno is the champion of the Cinders."
-  table.award(:you, 25)
-  expect champions(table) == "You and Bruno share the title."
-  table.award(:you, 5)
-  expect champions(table) == "You are the champion of the Cinders!"
+test "the widest menu and map fit in 80 columns" {
+  var course = Slope.new([each(slope.Site.all); stretch_count])
+  for at in 0..stretch_count {
+    for _ in 0..slope.max_ruts { course.cut(at, :chute, :boulders) }
+  }
+
+  // Crawling makes for the longest times, and gathering speed for the longest odds.
+  move = Move { line: :rim, pace: each(runs.Pace.all) }
+  var view = View { course, times: [100, none, none, none], slot: 3 }, run = Run.new()
+  while not run.is_over() {
+    expect menu(view, run).lines().all(line => line.size <= 80)
+    expect menu(view, run, 40).lines().all(line => line.size <= 80)
+    _ = run.ride(edit view.course, move, sure_roll)
+    expect map(view.course).lines().all(line => line.size <= 80)
+  }
 }

@@ -103,7 +103,10 @@ test "an outlook matches a count of the endings" (totals: [CloseTotal; 4], poste
 }
 
 // Most prizes are multiples of 6, so these often end level.
-test "so it does where wins often decide" (scores: [CloseTotal; 4], posted: [Posted?; 3]) {
+test "an outlook matches a count of the endings where wins often decide" (
+  scores: [CloseTotal; 4],
+  posted: [Posted?; 3],
+) {
   var totals = close_totals(scores)
   for edit total in totals { total.points -= total.points % 6 }
   check_outlook(totals, posted, each(0..4))
