@@ -1,4 +1,4 @@
-import ./samples { CloseTotal, close_totals, ridden_slope, sample_slope, totals_of }
+import ./samples { CloseTotals, last_down_race, ridden_slope, sample_slope, totals_of }
 import ./slope { Line, Slope, stretch_count }
 
 fn forecast_on(course: Slope, race: Race) -> Forecast {
@@ -27,13 +27,7 @@ test "a slope that's rough everywhere makes for more crashes" {
 }
 
 test "the last rider down doesn't have to guess" {
-  race = Race {
-    totals: totals_of([60, 40, 10, 58], [0, 0, 0, 1]),
-    times: [none, 44, 50, none],
-    slot: 3,
-  }
-
-  forecast = forecast_on(sample_slope(), race)
+  forecast = forecast_on(sample_slope(), last_down_race(58))
   expect forecast.after_crash == 0
   for time, chance in forecast.after_time {
     expect chance == if time <= 49 { 1000 } else { 0 }
@@ -67,11 +61,11 @@ type Posted = Int where 40 <= it <= 70
 // Otherwise a rider could be better off crashing.
 test "a better result never has less of a chance" (
   seed: Int,
-  totals: [CloseTotal; 4],
+  close: CloseTotals,
   posted: [Posted?; 3],
 ) {
   slot = each(0..4)
-  var race = Race { totals: close_totals(totals), times: [none; 4], slot }
+  var race = Race { totals: close.totals(), times: [none; 4], slot }
   for earlier in 0..slot {
     if posted[earlier] is some(time) { race.times[earlier] = time }
   }

@@ -1,10 +1,11 @@
 // Values that several modules' tests share.
+import arrays
 import random
 import ./dice { Roll }
 import ./runs { Move, Run, all_moves }
 import ./slope { Site, Slope }
-import ./standings { Points, Score, Standings, Wins }
-import ./title { Totals }
+import ./standings { Points, Score, Wins }
+import ./title { Race, Totals }
 
 pub const sure_roll = Roll { ground: 1, first: 6, second: 6 }
 
@@ -79,34 +80,18 @@ pub fn totals_of(points: [Points; 4], wins: [Wins; 4] = [0; 4]) -> Totals {
   totals
 }
 
-// The player comes first, and then Vesna, Bruno and Tephra.
-pub fn standings_of(points: [Points; 4], wins: [Wins; 4]) -> Standings {
-  var table = Standings.new(), rng = random.new(1)
-  for rider in standings.Rider.all {
-    for _ in 0..wins[Int(rider)] { table.award(rider, 30) }
-  }
-
-  // Everyone bids all that they have, which leaves only their wins.
-  var bids: standings.Bids = [0; 4]
-  for rider in standings.Rider.all { bids[Int(rider)] = table.points(rider) }
-  _ = table.hold_auction(bids, edit rng)
-  for rider in standings.Rider.all {
-    for _ in 0..points[Int(rider)] { table.award(rider, 1) }
-  }
-
-  table
-}
-
 // Scores that are close enough for the last heat to matter.
 type ClosePoints = Int where 0 <= it <= 40
 type FewWins = Int where 0 <= it <= 2
-pub data CloseTotal { points: ClosePoints, wins: FewWins }
+pub data CloseTotals { points: [ClosePoints; 4], wins: [FewWins; 4] }
 
-pub fn close_totals(scores: [CloseTotal; 4]) -> Totals {
-  var totals: Totals = [Score { points: 0 }; 4]
-  for slot, score in scores {
-    totals[slot] = Score { points: score.points, wins: score.wins }
-  }
+pub fn CloseTotals.totals(self) -> Totals {
+  totals_of(arrays.map(@points, points => Points(points)), arrays.map(@wins, wins => Wins(wins)))
+}
 
-  totals
+// The race for the last rider down, who has `points`. Vesna has 60 and crashed, Bruno has 40 and
+// posted 44s, and Tephra has 10 and posted 50s. Unless other wins are given, the rider has one,
+// which matches the one that Bruno may get.
+pub fn last_down_race(points: Points, wins: [Wins; 4] = [0, 0, 0, 1]) -> Race {
+  Race { totals: totals_of([60, 40, 10, points], wins), times: [none, 44, 50, none], slot: 3 }
 }

@@ -1,6 +1,7 @@
 import ./dice { Roll }
 import ./runs { Move }
-import ./samples { sample_slope, standings_of, sure_roll, totals_of }
+import ./samples { last_down_race, sample_slope, sure_roll }
+import ./standings { standings_of }
 
 fn scarred_slope() -> Slope {
   var course = sample_slope()
@@ -58,15 +59,8 @@ test "for every risk, the printed odds are the share of rolls that crash" {
   expect top * 216 == crashes * bottom
 }
 
-// The player is last down. Vesna crashed, Bruno posted 44s and Tephra 50s.
 fn mark_with(points: standings.Points, at_best: Int) -> Mark? {
-  race = title.Race {
-    totals: totals_of([60, 40, 10, points], [0, 0, 0, 1]),
-    times: [none, 44, 50, none],
-    slot: 3,
-  }
-
-  mark_for(at_best, 44, race.outlook(35).deadline())
+  mark_for(at_best, 44, last_down_race(points).outlook(35).deadline())
 }
 
 test mark_with {

@@ -1,27 +1,26 @@
-fn with_scores(points: [Points; 4], wins: [Wins; 4] = [0; 4]) -> Standings {
-  var table = Standings.new()
-  for index in 0..4 {
-    table.scores[index] = Score { points: points[index], wins: wins[index] }
-  }
+import ./samples { totals_of }
 
-  table
+// The player comes first, and then Vesna, Bruno and Tephra. Other modules' tests use this too, but
+// only here can it set the scores.
+pub fn standings_of(points: [Points; 4], wins: [Wins; 4] = [0; 4]) -> Standings {
+  Standings { scores: totals_of(points, wins) }
 }
 
 test "the highest bid starts last, and everyone pays" (seed: Int) {
   var table = Standings.new(), rng = random.new(seed)
   expect table.hold_auction([15, 0, 4, 2], edit rng) == [Rider.vesna, :tephra, :bruno, :you]
-  expect table == with_scores([0, 15, 11, 13])
+  expect table == standings_of([0, 15, 11, 13])
 }
 
 test "of two equal bids, the rider who trails starts later" (seed: Int) {
-  var table = with_scores([20, 40, 10, 30]), rng = random.new(seed)
+  var table = standings_of([20, 40, 10, 30]), rng = random.new(seed)
   expect table.hold_auction([3, 3, 3, 3], edit rng) == [Rider.vesna, :tephra, :you, :bruno]
 }
 
 test "wins rank a rider higher, but lots still settle equal bids" {
   var later = Set<Rider>()
   for seed in 0..20 {
-    var table = with_scores([33, 33, 20, 10], [0, 1, 1, 0]), rng = random.new(seed)
+    var table = standings_of([33, 33, 20, 10], [0, 1, 1, 0]), rng = random.new(seed)
     expect table.rank(:vesna) == 1 and table.rank(:you) == 2
     later.add(table.hold_auction([4, 4, 3, 0], edit rng)[3])
   }
@@ -30,8 +29,8 @@ test "wins rank a rider higher, but lots still settle equal bids" {
 }
 
 test "wins never change the starting order" (seed: Int, wins: [Wins; 4]) {
-  var table = with_scores([33, 33, 33, 20], wins), rng = random.new(seed)
-  var winless = with_scores([33, 33, 33, 20]), same_rng = random.new(seed)
+  var table = standings_of([33, 33, 33, 20], wins), rng = random.new(seed)
+  var winless = standings_of([33, 33, 33, 20]), same_rng = random.new(seed)
   expect table.hold_auction([4; 4], edit rng) == winless.hold_auction([4; 4], edit same_rng)
 }
 
@@ -56,7 +55,7 @@ test "a bid is from nothing up to all of a rider's points" {
 test "a heat's prizes go by the starting order" {
   var table = Standings.new()
   table.award_heat([Rider.bruno, :you, :tephra, :vesna], [50, none, 48, 50])
-  expect table == with_scores([15, 15 + 6, 15 + 12, 15 + 30], [0, 0, 0, 1])
+  expect table == standings_of([15, 15 + 6, 15 + 12, 15 + 30], [0, 0, 0, 1])
 }
 
 test "of equal times only the first wins the heat, and nobody does if everyone crashes" {

@@ -1,15 +1,7 @@
-import ./samples { CloseTotal, close_totals, totals_of }
+import ./samples { CloseTotals, last_down_race, totals_of }
 import ./standings { Points, Wins }
 
-// Vesna crashed, Bruno posted 44s and Tephra 50s. The rider's one win matches the one Bruno may
-// get.
-fn last_down(points: Points, quickest: Int) -> Outlook {
-  Race {
-    totals: totals_of([60, 40, 10, points], [0, 0, 0, 1]),
-    times: [none, 44, 50, none],
-    slot: 3,
-  }.outlook(quickest)
-}
+fn last_down(points: Points, quickest: Int) -> Outlook { last_down_race(points).outlook(quickest) }
 
 test last_down {
   29, 35 => Outlook { sure: none, alive: none }
@@ -24,13 +16,7 @@ test last_down {
 
 // The same heat, in which Vesna ends with 60 points and Bruno with 70 if he isn't beaten.
 fn last_down_with_wins(points: Points, wins: [Wins; 4]) -> Need? {
-  race = Race {
-    totals: totals_of([60, 40, 10, points], wins),
-    times: [none, 44, 50, none],
-    slot: 3,
-  }
-
-  outlook = race.outlook(35)
+  outlook = last_down_race(points, wins).outlook(35)
   expect outlook.sure == outlook.alive
   outlook.sure
 }
@@ -98,16 +84,16 @@ fn is_champion(totals: Totals, ending: Times, slot: Slot) -> Bool {
   final.max() == final[slot]
 }
 
-test "an outlook matches a count of the endings" (totals: [CloseTotal; 4], posted: [Posted?; 3]) {
-  check_outlook(close_totals(totals), posted, each(0..4))
+test "an outlook matches a count of the endings" (close: CloseTotals, posted: [Posted?; 3]) {
+  check_outlook(close.totals(), posted, each(0..4))
 }
 
 // Most prizes are multiples of 6, so these often end level.
 test "an outlook matches a count of the endings where wins often decide" (
-  scores: [CloseTotal; 4],
+  close: CloseTotals,
   posted: [Posted?; 3],
 ) {
-  var totals = close_totals(scores)
+  var totals = close.totals()
   for edit total in totals { total.points -= total.points % 6 }
   check_outlook(totals, posted, each(0..4))
 }
