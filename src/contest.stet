@@ -82,17 +82,17 @@ fn Contest.play_heat(edit self, heats_left: HeatsLeft) {
   // In the last heat, and in no other, they're told everyone's score after the bids.
   claim before Contest.take_turn(playing, view, _) {
     last Contest.auction returned order
-      and view.totals == if heats_left == 1 { playing.standings.in_order(order) } else { none }
+      and view.scores == if heats_left == 1 { playing.standings.in_order(order) } else { none }
   }
 
   // The champion that a title line speaks of is the one who ranks first when the heat is over.
   claim if succeeds {
     last Contest.auction returned order
       and last screen.results(view, _, _) returned _
-      and if view.totals is some(totals) {
+      and if view.scores is some(scores) {
         every slot, rider in order {
           @standings.is_first(rider)
-            == title.is_champion(Race { totals, times: view.times, slot }, view.times)
+            == title.is_champion(Race { scores, times: view.times, slot }, view.times)
         }
       }
   }
@@ -131,7 +131,7 @@ fn Contest.play_heat(edit self, heats_left: HeatsLeft) {
       and @standings.wins(rider) == (old @standings).wins(rider)
   }
 
-  if heats_left == 1 { view.totals = @standings.in_order(order) }
+  if heats_left == 1 { view.scores = @standings.in_order(order) }
   var finished = List<Run>()
   for slot, rider in order {
     invariant Contest.take_turn.calls.size == slot
@@ -145,10 +145,10 @@ fn Contest.play_heat(edit self, heats_left: HeatsLeft) {
   }
 
   @standings.award_heat(order, view.times)
-  prove if view.totals is some(totals) {
+  prove if view.scores is some(scores) {
     every slot: Slot {
-      @standings.points(order[slot]) == title.final_points(totals, view.times, slot)
-        and @standings.wins(order[slot]) == title.final_wins(totals, view.times, slot)
+      @standings.points(order[slot]) == title.final_points(scores, view.times, slot)
+        and @standings.wins(order[slot]) == title.final_wins(scores, view.times, slot)
     }
   }
 
@@ -379,7 +379,7 @@ spec fn is_current(view: View, run: Run, start: View) -> Bool {
   (is_at_top or is_under_way)
     and view.slot == start.slot
     and view.times == start.times
-    and view.totals == start.totals
+    and view.scores == start.scores
 }
 
 // Whether this is the latest throw, just as the dice fell, with one throw for each stretch.

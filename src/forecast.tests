@@ -1,4 +1,4 @@
-import ./samples { CloseTotals, last_down_race, ridden_slope, sample_slope, totals_of }
+import ./samples { CloseScores, last_down_race, ridden_slope, sample_slope, scores_of }
 import ./slope { Line, Slope, stretch_count }
 
 fn forecast_on(course: Slope, race: Race) -> Forecast {
@@ -35,7 +35,7 @@ test "the last rider down doesn't have to guess" {
 }
 
 test "a rider who has to beat the one to come counts the guesses that are no quicker" {
-  race = Race { totals: totals_of([0, 0, 50, 50]), times: [none; 4], slot: 2 }
+  race = Race { scores: scores_of([0, 0, 50, 50]), times: [none; 4], slot: 2 }
   forecast = forecast_on(sample_slope(), race)
   guesses = guessed_results(Chances.new(sample_slope()))
   expect forecast.after_crash == 100
@@ -46,13 +46,13 @@ test "a rider who has to beat the one to come counts the guesses that are no qui
 }
 
 test "a tie on points that would be lost on wins counts for nothing" {
-  race = Race { totals: totals_of([0, 0, 50, 50], [0, 0, 0, 1]), times: [none; 4], slot: 2 }
+  race = Race { scores: scores_of([0, 0, 50, 50], [0, 0, 0, 1]), times: [none; 4], slot: 2 }
   expect forecast_on(sample_slope(), race).after_crash == 0
 }
 
 test "a hope that the guesses miss still counts" {
   // Someone has to push the leader down by beating 30s, which this slope doesn't allow.
-  race = Race { totals: totals_of([40, 0, 60, 20]), times: [30, none, none, none], slot: 2 }
+  race = Race { scores: scores_of([40, 0, 60, 20]), times: [30, none, none, none], slot: 2 }
   expect forecast_on(sample_slope(), race).after_crash == 1
 }
 
@@ -61,11 +61,11 @@ type Posted = Int where 40 <= it <= 70
 // Otherwise a rider could be better off crashing.
 test "a better result never has less of a chance" (
   seed: Int,
-  close: CloseTotals,
+  close: CloseScores,
   posted: [Posted?; 3],
 ) {
   slot = each(0..4)
-  var race = Race { totals: close.totals(), times: [none; 4], slot }
+  var race = Race { scores: close.scores(), times: [none; 4], slot }
   for earlier in 0..slot {
     if posted[earlier] is some(time) { race.times[earlier] = time }
   }

@@ -9,8 +9,8 @@ import ./reach { can_beat, is_beatable }
 import ./runs { Move, Run }
 import ./scoring { Slot, Times, prize_for, rider_count, time_to_beat }
 import ./slope { Slope }
-import ./standings { HeatsLeft, Points, Rider, Standings }
-import ./title { Outlook, Race, Totals, is_alive }
+import ./standings { HeatsLeft, Points, Rider, Scores, Standings }
+import ./title { Outlook, Race, is_alive }
 
 // `glory` is what a win is worth to the rider on top of its points.
 pub table Temper | glory: F64 | lowest_bid: Points | highest_bid: Points {
@@ -84,14 +84,14 @@ pub spec fn bid_for(usual: Int, table: Standings, rider: Rider, heats_left: Int)
 }
 
 // All that a rider knows of the heat. The player is shown the same, and the dice aren't in it.
-// Only the last heat is a race for the title, so only it has `totals`.
-pub data View { course: Slope, times: Times, slot: Slot, totals: Totals? = none }
+// Only the last heat is a race for the title, so only it has `scores`.
+pub data View { course: Slope, times: Times, slot: Slot, scores: Scores? = none }
 
 pub fn View.race(self) -> Race? {
-  claim result?.totals == @totals
+  claim result?.scores == @scores
   claim if result is some(race) { race.times == @times and race.slot == @slot }
 
-  Race { totals: try @totals, times: @times, slot: @slot }
+  Race { scores: try @scores, times: @times, slot: @slot }
 }
 
 // What the rest of this run can mean for the title. It's none before the last heat.
@@ -147,7 +147,7 @@ pub fn decide(view: View, run: Run, temper: Temper) -> Decision uses nothing {
 
   // The move can make the aim, which before the last heat takes the lead if anything can.
   claim if result.aim is :time(aim) { can_beat(view.course, run, result.move, aim + 1) }
-  claim if view.totals is none and time_to_beat(view.times) is some(best) {
+  claim if view.scores is none and time_to_beat(view.times) is some(best) {
     if is_beatable(view.course, run, best) { result.aim is :time(aim) and aim < best }
   }
 

@@ -1,7 +1,7 @@
 import ./dice { Roll }
 import ./runs { all_moves }
 import ./samples {
-  CloseTotals, apron_run, dunes_run, ridden_slope, sample_slope, sure_roll, totals_of,
+  CloseScores, apron_run, dunes_run, ridden_slope, sample_slope, sure_roll, scores_of,
 }
 import ./standings { Wins, standings_of }
 
@@ -143,14 +143,14 @@ test "no rider takes a risk that buys nothing" (seed: Int, tempers: [Temper; 4])
 }
 
 // With these points, the last rider down takes the title with any finish, and not with a crash.
-const needs_a_finish: Totals = totals_of([0, 0, 50, 49])
+const needs_a_finish: Scores = scores_of([0, 0, 50, 49])
 
 fn brake_on(line: slope.Line, aim: Aim) -> Decision {
   Decision { move: Move { line, pace: :brake }, aim }
 }
 
 // The last rider down is at the top of Glass Gully, at speed 5 with 43s on the clock.
-fn at_the_gully(times: Times, totals: Totals?, temper: Temper) -> Decision {
+fn at_the_gully(times: Times, scores: Scores?, temper: Temper) -> Decision {
   (dunes, start) = dunes_run()
   var course = dunes, run = start
   _ = run.ride(
@@ -159,7 +159,7 @@ fn at_the_gully(times: Times, totals: Totals?, temper: Temper) -> Decision {
     Roll { ground: 1, first: 1, second: 2 },
   )
   expect run.clock() == 43 and run.speed == 5
-  decide(View { course, times, slot: 3, totals }, run, temper)
+  decide(View { course, times, slot: 3, scores }, run, temper)
 }
 
 test "a rider who only needs a finish takes the safest move that could beat the best time" {
@@ -170,21 +170,21 @@ test "a rider who only needs a finish takes the safest move that could beat the 
 }
 
 test "a rider aims at the time that the title needs, though it doesn't take the lead" {
-  expect at_the_gully([46, 49, none, none], totals_of([0, 0, 50, 40]), each(Temper.all))
+  expect at_the_gully([46, 49, none, none], scores_of([0, 0, 50, 40]), each(Temper.all))
     == brake_on(:chute, :time(48))
 }
 
 test "a rider whose third place would only draw level needs second, unless they have the wins" {
   (times, temper) = ([46, 49, none, none], each(Temper.all))
   points: [Points; 4] = [0, 0, 50, 44]
-  expect at_the_gully(times, totals_of(points, [0, 0, 1, 0]), temper) == brake_on(:chute, :time(48))
-  expect at_the_gully(times, totals_of(points, [0, 0, 1, 1]), temper).aim == :any_finish
+  expect at_the_gully(times, scores_of(points, [0, 0, 1, 0]), temper) == brake_on(:chute, :time(48))
+  expect at_the_gully(times, scores_of(points, [0, 0, 1, 1]), temper).aim == :any_finish
 }
 
 test "a rider doesn't dawdle into a forced dash" {
   temper = each(Temper.all)
   (course, run) = dunes_run()
-  view = View { course, times: [none; 4], slot: 3, totals: needs_a_finish }
+  view = View { course, times: [none; 4], slot: 3, scores: needs_a_finish }
   expect decide(view, run, temper) == brake_on(:rim, :any_finish)
   expect decide(View { ..view, times: [49, none, none, none] }, run, temper)
     == brake_on(:chute, :any_finish)
@@ -193,7 +193,7 @@ test "a rider doesn't dawdle into a forced dash" {
 test "a rider doesn't court a wobble to be let off chasing the best time" {
   (course, run) = apron_run()
   for best in 30..=slowest_time {
-    view = View { course, times: [best, none, none, none], slot: 3, totals: needs_a_finish }
+    view = View { course, times: [best, none, none, none], slot: 3, scores: needs_a_finish }
     expect decide(view, run, :reckless).move != Move { line: :chute, pace: :brake }
   }
 }
@@ -204,14 +204,14 @@ test "a rider whose title is certain or lost rides as in any other heat" (
   temper: Temper,
 ) {
   slot = each(1..4)
-  var totals = totals_of([50; 4], [2; 4])
+  var scores = scores_of([50; 4], [2; 4])
   (points, wins) = each((19, 3), (20, 0), (80, 3), (81, 0))
-  totals[slot] = standings.Score { points, wins }
+  scores[slot] = standings.Score { points, wins }
   var view = View { course: ridden_slope(seed), times: [best, none, none, none], slot }
   var run = Run.new(), rng = random.stream(seed, 1)
   while not run.is_over() {
     decision = decide(view, run, temper)
-    expect decide(View { ..view, totals }, run, temper) == decision
+    expect decide(View { ..view, scores }, run, temper) == decision
     _ = run.ride(edit view.course, decision.move, dice.throw(edit rng))
   }
 }
@@ -219,17 +219,17 @@ test "a rider whose title is certain or lost rides as in any other heat" (
 test "a rider whose title is lost on the way goes back to their usual aim" {
   // The title needs 45s, and Glass Gully takes at least 4.
   (times, temper) = ([46, 52, none, none], each(Temper.all))
-  expect at_the_gully(times, totals_of([0, 0, 50, 20]), temper) == at_the_gully(times, none, temper)
+  expect at_the_gully(times, scores_of([0, 0, 50, 20]), temper) == at_the_gully(times, none, temper)
 }
 
 test "in a last heat, a rider keeps any hope of the title and of the best time" (
   seed: Int,
-  close: CloseTotals,
+  close: CloseScores,
   temper: Temper,
 ) {
   var rng = random.new(seed)
-  totals = close.totals()
-  var view = View { course: slope.draw(edit rng), times: [none; 4], slot: 0, totals }
+  scores = close.scores()
+  var view = View { course: slope.draw(edit rng), times: [none; 4], slot: 0, scores }
   for slot in 0..4 {
     view.slot = slot
     var run = Run.new()

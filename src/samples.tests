@@ -4,8 +4,8 @@ import random
 import ./dice { Roll }
 import ./runs { Move, Run, all_moves }
 import ./slope { Site, Slope }
-import ./standings { Points, Score, Wins }
-import ./title { Race, Totals }
+import ./standings { Points, Score, Scores, Wins }
+import ./title { Race }
 
 pub const sure_roll = Roll { ground: 1, first: 6, second: 6 }
 
@@ -71,27 +71,27 @@ pub fn apron_run() -> (Slope, Run) {
   (course, run)
 }
 
-pub fn totals_of(points: [Points; 4], wins: [Wins; 4] = [0; 4]) -> Totals {
-  var totals: Totals = [Score { points: 0 }; 4]
+pub fn scores_of(points: [Points; 4], wins: [Wins; 4] = [0; 4]) -> Scores {
+  var scores: Scores = [Score { points: 0 }; 4]
   for slot in 0..4 {
-    totals[slot] = Score { points: points[slot], wins: wins[slot] }
+    scores[slot] = Score { points: points[slot], wins: wins[slot] }
   }
 
-  totals
+  scores
 }
 
 // Scores that are close enough for the last heat to matter.
 type ClosePoints = Int where 0 <= it <= 40
 type FewWins = Int where 0 <= it <= 2
-pub data CloseTotals { points: [ClosePoints; 4], wins: [FewWins; 4] }
+pub data CloseScores { points: [ClosePoints; 4], wins: [FewWins; 4] }
 
-pub fn CloseTotals.totals(self) -> Totals {
-  totals_of(arrays.map(@points, points => Points(points)), arrays.map(@wins, wins => Wins(wins)))
+pub fn CloseScores.scores(self) -> Scores {
+  scores_of(arrays.map(@points, points => Points(points)), arrays.map(@wins, wins => Wins(wins)))
 }
 
 // The race for the last rider down, who has `points`. Vesna has 60 and crashed, Bruno has 40 and
 // posted 44s, and Tephra has 10 and posted 50s. Unless other wins are given, the rider has one,
 // which matches the one that Bruno may get.
 pub fn last_down_race(points: Points, wins: [Wins; 4] = [0, 0, 0, 1]) -> Race {
-  Race { totals: totals_of([60, 40, 10, points], wins), times: [none, 44, 50, none], slot: 3 }
+  Race { scores: scores_of([60, 40, 10, points], wins), times: [none, 44, 50, none], slot: 3 }
 }

@@ -19,6 +19,8 @@ pub data Score { points: Points, wins: Wins = 0 }
 
 pub Score is Ordered
 
+pub type Scores = [Score; rider_count]
+
 // A rider wins a heat by taking its top prize.
 pub fn Score.with_prize(self, prize: Prize) -> Score {
   Score { points: @points + prize, wins: @wins + if prize == prize_for(1) { 1 } else { 0 } }
@@ -30,7 +32,8 @@ pub type HeatsLeft = Int where it >= 1
 // Each rider's sealed bid, in the order of `Rider.all`.
 pub type Bids = [Points; rider_count]
 
-pub type Standings { scores: [Score; rider_count] }
+// `scores` is in the order of `Rider.all`.
+pub type Standings { scores: Scores }
 
 pub fn Standings.new() -> Standings {
   claim every rider: Rider { result.points(rider) == 15 and result.wins(rider) == 0 }
@@ -45,7 +48,7 @@ pub fn Standings.points(self, rider: Rider) -> Points { @score(rider).points }
 pub fn Standings.wins(self, rider: Rider) -> Wins { @score(rider).wins }
 
 // Each rider's score, in starting order.
-pub fn Standings.in_order(self, order: [Rider]) -> [Score; rider_count] {
+pub fn Standings.in_order(self, order: [Rider]) -> Scores {
   require order.size == rider_count
 
   [@score(order[0]), @score(order[1]), @score(order[2]), @score(order[3])]

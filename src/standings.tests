@@ -1,9 +1,9 @@
-import ./samples { totals_of }
+import ./samples { scores_of }
 
 // The player comes first, and then Vesna, Bruno and Tephra. Other modules' tests use this too, but
 // only here can it set the scores.
 pub fn standings_of(points: [Points; 4], wins: [Wins; 4] = [0; 4]) -> Standings {
-  Standings { scores: totals_of(points, wins) }
+  Standings { scores: scores_of(points, wins) }
 }
 
 test "the highest bid starts last, and everyone pays" (seed: Int) {

@@ -3,13 +3,11 @@ part proofs/title
 
 import ./chances { slowest_time }
 import ./scoring { Slot, Times, rider_count }
-import ./standings { Score }
+import ./standings { Scores }
 
-// Each rider's points and wins after the bids, in starting order.
-pub type Totals = [Score; rider_count]
-
-// The last heat, as it stands for the rider in `slot`.
-pub data Race { totals: Totals, times: Times, slot: Slot }
+// The last heat, as it stands for the rider in `slot`. `scores` has each rider's points and wins
+// after the bids, in starting order.
+pub data Race { scores: Scores, times: Times, slot: Slot }
 
 // `posted` is a time, or none for a crash.
 pub fn with_result(times: Times, slot: Slot, posted: Int?) -> Times {
@@ -22,9 +20,9 @@ pub fn with_result(times: Times, slot: Slot, posted: Int?) -> Times {
 pub fn Race.is_won(self, ending: Times) -> Bool {
   claim result == is_champion(self, ending)
 
-  own = @totals[@slot].with_prize(scoring.points(ending, @slot))
+  own = @scores[@slot].with_prize(scoring.points(ending, @slot))
   for other in 0..rider_count {
-    if @totals[other].with_prize(scoring.points(ending, other)) > own { return false }
+    if @scores[other].with_prize(scoring.points(ending, other)) > own { return false }
   }
 
   true
@@ -32,19 +30,19 @@ pub fn Race.is_won(self, ending: Times) -> Bool {
 
 pub spec fn is_champion(race: Race, ending: Times) -> Bool {
   every other: Slot {
-    lead = final_points(race.totals, ending, race.slot) - final_points(race.totals, ending, other)
+    lead = final_points(race.scores, ending, race.slot) - final_points(race.scores, ending, other)
     lead > 0
       or (lead == 0
-        and final_wins(race.totals, ending, race.slot) >= final_wins(race.totals, ending, other))
+        and final_wins(race.scores, ending, race.slot) >= final_wins(race.scores, ending, other))
   }
 }
 
-pub spec fn final_points(totals: Totals, ending: Times, slot: Slot) -> Int {
-  totals[slot].points + scoring.points(ending, slot)
+pub spec fn final_points(scores: Scores, ending: Times, slot: Slot) -> Int {
+  scores[slot].points + scoring.points(ending, slot)
 }
 
-pub spec fn final_wins(totals: Totals, ending: Times, slot: Slot) -> Int {
-  totals[slot].wins + if scoring.points(ending, slot) == 30 { 1 } else { 0 }
+pub spec fn final_wins(scores: Scores, ending: Times, slot: Slot) -> Int {
+  scores[slot].wins + if scoring.points(ending, slot) == 30 { 1 } else { 0 }
 }
 
 // Whether the heat could end this way after this result. The riders to come may do anything at all.

@@ -1,4 +1,4 @@
-import ./samples { CloseTotals, last_down_race, totals_of }
+import ./samples { CloseScores, last_down_race, scores_of }
 import ./standings { Points, Wins }
 
 fn last_down(points: Points, quickest: Int) -> Outlook { last_down_race(points).outlook(quickest) }
@@ -37,14 +37,14 @@ test last_down_with_wins {
 
 test "a lead of 30 isn't sure with a crash if the chaser could pass on wins" {
   (wins, sure) = each((0, Need.finish), (1, Need.nothing))
-  race = Race { totals: totals_of([50, 20, 0, 0], [wins, 0, 0, 0]), times: [none; 4], slot: 0 }
+  race = Race { scores: scores_of([50, 20, 0, 0], [wins, 0, 0, 0]), times: [none; 4], slot: 0 }
   expect race.outlook(35) == Outlook { sure, alive: :nothing }
 }
 
 // Vesna posted 44s and Bruno 50s, and Tephra is still to come.
 fn third_down(points: Points, tephra: Points) -> Outlook {
   Race {
-    totals: totals_of([40, 10, points, tephra]),
+    scores: scores_of([40, 10, points, tephra]),
     times: [44, 50, none, none],
     slot: 2,
   }.outlook(35)
@@ -57,14 +57,14 @@ test third_down {
 }
 
 test "the first rider down can win with a crash, if the others crash too" {
-  expect Race { totals: totals_of([15, 12, 10, 9]), times: [none; 4], slot: 0 }.outlook(35)
+  expect Race { scores: scores_of([15, 12, 10, 9]), times: [none; 4], slot: 0 }.outlook(35)
     == Outlook { sure: none, alive: :nothing }
 }
 
 test "a title can need room for two riders to finish behind, the later one first" {
   // The leader has to come 4th and the next rider 3rd. At 49s, the two to come could only tie.
   expect Race {
-    totals: totals_of([48, 20, 44, 30]),
+    scores: scores_of([48, 20, 44, 30]),
     times: [50, none, none, none],
     slot: 1,
   }.outlook(35) == Outlook { sure: none, alive: :time(48) }
@@ -73,8 +73,8 @@ test "a title can need room for two riders to finish behind, the later one first
 type Posted = Int where 45 <= it <= 50
 
 // Sorts the finishers and hands out the prizes, without the game's scoring.
-fn is_champion(totals: Totals, ending: Times, slot: Slot) -> Bool {
-  var final = totals.map(score => (Int(score.points), Int(score.wins)))
+fn is_champion(scores: Scores, ending: Times, slot: Slot) -> Bool {
+  var final = scores.map(score => (Int(score.points), Int(score.wins)))
   finishers = [0, 1, 2, 3].filter_map(index => ending[index].map(time => (time, index))).sorted()
   for place, (_, index) in finishers {
     (points, wins) = final[index]
@@ -84,22 +84,22 @@ fn is_champion(totals: Totals, ending: Times, slot: Slot) -> Bool {
   final.max() == final[slot]
 }
 
-test "an outlook matches a count of the endings" (close: CloseTotals, posted: [Posted?; 3]) {
-  check_outlook(close.totals(), posted, each(0..4))
+test "an outlook matches a count of the endings" (close: CloseScores, posted: [Posted?; 3]) {
+  check_outlook(close.scores(), posted, each(0..4))
 }
 
 // Most prizes are multiples of 6, so these often end level.
 test "an outlook matches a count of the endings where wins often decide" (
-  close: CloseTotals,
+  close: CloseScores,
   posted: [Posted?; 3],
 ) {
-  var totals = close.totals()
-  for edit total in totals { total.points -= total.points % 6 }
-  check_outlook(totals, posted, each(0..4))
+  var scores = close.scores()
+  for edit score in scores { score.points -= score.points % 6 }
+  check_outlook(scores, posted, each(0..4))
 }
 
-fn check_outlook(totals: Totals, posted: [Posted?; 3], slot: Slot) {
-  var race = Race { totals, times: [none; 4], slot }
+fn check_outlook(scores: Scores, posted: [Posted?; 3], slot: Slot) {
+  var race = Race { scores, times: [none; 4], slot }
   for earlier in 0..slot {
     if posted[earlier] is some(time) { race.times[earlier] = time }
   }
@@ -116,7 +116,7 @@ fn check_outlook(totals: Totals, posted: [Posted?; 3], slot: Slot) {
       }))
     }
 
-    titles = endings.count(ending => is_champion(race.totals, ending, slot))
+    titles = endings.count(ending => is_champion(race.scores, ending, slot))
     expect meets(own, outlook.sure) == (titles == endings.size)
     expect meets(own, outlook.alive) == (titles > 0)
   }
