@@ -3,10 +3,8 @@
 // Chances are exact. They're counted in ways: of all the rolls that could come up on the stretches
 // that are left, how many get there in time.
 import ./dice { Odds, roll_count }
-import ./runs { Attempt, Speed, all_moves, slowest_split, top_speed, wobble_seconds }
+import ./runs { Attempt, Speed, all_moves, slowest_time, top_speed, wobble_seconds }
 import ./slope { Slope, StretchIndex, stretch_count }
-
-pub const slowest_time = stretch_count * slowest_split
 
 pub type Chances { ways: List<Int> }
 

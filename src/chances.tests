@@ -32,7 +32,7 @@ test "a whole run matches a plain search" {
   expect Chances.new(course).ways_from(0, 2, 55) == plain_ways(course, 0, 2, 55) > 0
 }
 
-test "there's no chance below the quickest time, and more time never hurts" {
+test "there's no chance below the earliest time, and more time never hurts" {
   chances = Chances.new(sample_slope())
   expect chances.within(0, 2, 42) == 0.0
   expect chances.within(0, 2, 43) > 0.0

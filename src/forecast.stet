@@ -1,6 +1,6 @@
 // What a computer rider thinks that each result in the last heat would do for its title.
-import ./chances { Chances, slowest_time }
-import ./runs { start_speed }
+import ./chances { Chances }
+import ./runs { slowest_time, start_speed }
 import ./scoring { Times, rider_count }
 import ./title { Outlook, Race, meets, with_result }
 

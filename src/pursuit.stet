@@ -3,10 +3,10 @@
 // A gain is how much a finish adds to the chance that a crash would leave. Gains are added up over
 // all the rolls that could come up on the stretches that are left, so they're exact. They're all 0
 // once the title is certain or lost.
-import ./chances { Chances, slowest_time }
+import ./chances { Chances }
 import ./dice { Odds }
 import ./forecast { Forecast }
-import ./runs { Attempt, Speed, all_moves, slowest_split, top_speed, wobble_seconds }
+import ./runs { Attempt, Speed, all_moves, slowest_split, slowest_time, top_speed, wobble_seconds }
 import ./slope { Slope, StretchIndex, stretch_count }
 
 pub type Pursuit { forecast: Forecast, gains: List<Int> }

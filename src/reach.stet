@@ -1,6 +1,5 @@
 // The finishing times that are still within a rider's reach, given perfect luck.
-import ./chances { slowest_time }
-import ./runs { Move, Run, Speed, all_moves, attempt }
+import ./runs { Move, Run, Speed, all_moves, attempt, slowest_time }
 import ./slope { Line, Slope, StretchIndex, stretch_count }
 
 // Whether, after this move, any moves at all could finish in less than `time`. Every move can come

@@ -2,11 +2,11 @@
 part proofs/rivals
 
 import random
-import ./chances { Chances, slowest_time }
+import ./chances { Chances }
 import ./forecast { Forecast }
 import ./pursuit { Pursuit }
 import ./reach { can_beat, is_beatable }
-import ./runs { Move, Run }
+import ./runs { Move, Run, slowest_time }
 import ./scoring { Slot, Times, prize_for, rider_count, time_to_beat }
 import ./slope { Slope }
 import ./standings { HeatsLeft, Points, Rider, Scores, Standings }
@@ -107,10 +107,10 @@ pub spec fn is_outlook_of(view: View, run: Run, outlook: Outlook?) -> Bool {
   require not run.is_over()
 
   race = view.race() else return outlook is none
-  quickest = reach.earliest_of_all(view.course, run)
+  earliest = reach.earliest_of_all(view.course, run)
   outlook is some(needs)
-    and title.is_true_outlook(race, quickest, needs)
-    and if needs.deadline() is some(deadline) { quickest <= deadline }
+    and title.is_true_outlook(race, earliest, needs)
+    and if needs.deadline() is some(deadline) { earliest <= deadline }
 }
 
 // The finishing time that the rider is trying for. Only a rider for the title settles for any.

@@ -236,10 +236,10 @@ test "in a last heat, a rider keeps any hope of the title and of the best time" 
     alive = view.outlook(run)?.alive
     while not run.is_over() {
       move = decide(view, run, temper).move
-      quickest = reach.earliest_of_all(view.course, run)
+      earliest = reach.earliest_of_all(view.course, run)
       chosen = reach.earliest_finish(view.course, run, move)
-      expect title.meets(chosen, alive) == title.meets(quickest, alive)
-      if time_to_beat(view.times) is some(best) { expect (chosen < best) == (quickest < best) }
+      expect title.meets(chosen, alive) == title.meets(earliest, alive)
+      if time_to_beat(view.times) is some(best) { expect (chosen < best) == (earliest < best) }
       _ = run.ride(edit view.course, move, dice.throw(edit rng))
     }
 

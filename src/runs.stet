@@ -9,6 +9,9 @@ pub const wobble_seconds = 2
 // The longest line at the lowest speed, with a wobble.
 pub const slowest_split = 27
 
+// No run takes longer than this.
+pub const slowest_time = stretch_count * slowest_split
+
 pub type Speed = Int where 1 <= it <= top_speed
 pub type CleanSeconds = Int where 1 <= it <= slowest_split - wobble_seconds
 pub type Split = Int where 1 <= it <= slowest_split
@@ -121,7 +124,7 @@ pub fn Run.finishing_time(self) -> Int? {
   claim (result is not none) == (@splits.size == stretch_count)
   claim if @has_crashed { result is none }
   claim if result is some(time) { time == @splits.sum() }
-  claim if result is some(time) { time <= stretch_count * slowest_split }
+  claim if result is some(time) { time <= slowest_time }
 
   if @splits.size == stretch_count { @clock() } else { none }
 }

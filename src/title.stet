@@ -1,7 +1,7 @@
 // What a run in the last heat means for the title. A shared title counts as a title.
 part proofs/title
 
-import ./chances { slowest_time }
+import ./runs { slowest_time }
 import ./scoring { Slot, Times, rider_count }
 import ./standings { Scores }
 
@@ -85,30 +85,30 @@ pub fn Outlook.deadline(self) -> Int? {
   if @alive is some(:time(limit)) { limit } else { none }
 }
 
-// `quickest` is the best time that the rider can post.
-pub fn Race.outlook(self, quickest: Int) -> Outlook {
-  claim is_true_outlook(self, quickest, result)
+// `earliest` is the best time that the rider can post.
+pub fn Race.outlook(self, earliest: Int) -> Outlook {
+  claim is_true_outlook(self, earliest, result)
 
   // It names no time that the rider can't make, or that every finish makes.
-  claim if result.sure is some(:time(limit)) { quickest <= limit < slowest_time }
-  claim if result.alive is some(:time(limit)) { quickest <= limit < slowest_time }
+  claim if result.sure is some(:time(limit)) { earliest <= limit < slowest_time }
+  claim if result.alive is some(:time(limit)) { earliest <= limit < slowest_time }
 
-  Outlook { sure: @need(:sure, quickest), alive: @need(:alive, quickest) }
+  Outlook { sure: @need(:sure, earliest), alive: @need(:alive, earliest) }
 }
 
 // Of the results that the rider can get, it offers just those that are sure, and those that are
 // alive.
-pub spec fn is_true_outlook(race: Race, quickest: Int, outlook: Outlook) -> Bool {
+pub spec fn is_true_outlook(race: Race, earliest: Int, outlook: Outlook) -> Bool {
   every own: Int? {
-    if is_possible(own, quickest) {
+    if is_possible(own, earliest) {
       meets(own, outlook.sure) == is_sure(race, own)
         and meets(own, outlook.alive) == is_alive(race, own)
     }
   }
 }
 
-pub spec fn is_possible(own: Int?, quickest: Int) -> Bool {
-  if own is some(time) { quickest <= time <= slowest_time } else { true }
+pub spec fn is_possible(own: Int?, earliest: Int) -> Bool {
+  if own is some(time) { earliest <= time <= slowest_time } else { true }
 }
 
 type Kind = sure | alive
@@ -118,12 +118,12 @@ spec fn is_of_kind(race: Race, kind: Kind, own: Int?) -> Bool {
 }
 
 // A quicker result is never worse for the title, so those that are enough have no gaps.
-fn Race.need(self, kind: Kind, quickest: Int) -> Need? {
+fn Race.need(self, kind: Kind, earliest: Int) -> Need? {
   claim every own: Int? {
-    if is_possible(own, quickest) { meets(own, result) == is_of_kind(self, kind, own) }
+    if is_possible(own, earliest) { meets(own, result) == is_of_kind(self, kind, own) }
   }
 
-  claim if result is some(:time(limit)) { quickest <= limit < slowest_time }
+  claim if result is some(:time(limit)) { earliest <= limit < slowest_time }
 
   prove every time: Int, worse: Int? {
     if is_no_worse(time, worse) and is_of_kind(self, kind, worse) { is_of_kind(self, kind, time) }
@@ -133,11 +133,11 @@ fn Race.need(self, kind: Kind, quickest: Int) -> Need? {
 
   if @is_enough(kind, none) { return :nothing }
   if @is_enough(kind, slowest_time) { return :finish }
-  if not @is_enough(kind, quickest) { return none }
+  if not @is_enough(kind, earliest) { return none }
 
-  var time = quickest
+  var time = earliest
   while @is_enough(kind, time + 1) {
-    invariant time >= quickest and is_of_kind(self, kind, time)
+    invariant time >= earliest and is_of_kind(self, kind, time)
 
     time += 1
   }

@@ -1,7 +1,7 @@
 import ./samples { CloseScores, last_down_race, scores_of }
 import ./standings { Points, Wins }
 
-fn last_down(points: Points, quickest: Int) -> Outlook { last_down_race(points).outlook(quickest) }
+fn last_down(points: Points, earliest: Int) -> Outlook { last_down_race(points).outlook(earliest) }
 
 test last_down {
   29, 35 => Outlook { sure: none, alive: none }

@@ -138,12 +138,12 @@ class Race:
     A total is a rider's points and wins, and a crash is None.
     """
 
-    def __init__(self, totals, posted, quickest):
+    def __init__(self, totals, posted, earliest):
         self.totals, self.posted, self.slot = totals, posted, len(posted)
         self.verdicts = functools.cache(self.verdicts)
 
         # From the worst result to the best.
-        results = [None, *reversed(TIMES[quickest:])]
+        results = [None, *reversed(TIMES[earliest:])]
         words = {None: "even with a crash", TIMES[-1]: "with any finish"}
         worst = {}
         for kind, holds in ("sure", all), ("alive", any):
