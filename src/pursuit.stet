@@ -11,13 +11,13 @@ import ./slope { Slope, StretchIndex, stretch_count }
 
 pub type Pursuit { forecast: Forecast, gains: List<Int> }
 
-// `best` is the time to beat. A rider has to choose a move that can beat it while there is one, so
-// the other moves are left out, and a slow start that would force a dash is worth only that dash.
-// Outclassed moves are left out too, since the rider won't take those either.
+// `to_lead` is the slowest time that takes the lead. A rider has to choose a move that can make it
+// while there is one, so the other moves are left out, and a slow start that would force a dash is
+// worth only that dash. Outclassed moves are left out too, since the rider won't take those either.
 pub fn Pursuit.new(
   course: Slope,
   chances: Chances,
-  best: Int?,
+  to_lead: Int?,
   take forecast: Forecast,
 ) -> Pursuit {
   gains = List.filled(stretch_count * top_speed * (slowest_time + 1), 0)
@@ -30,7 +30,7 @@ pub fn Pursuit.new(
         attempt = runs.attempt(course, at, speed, move)
         odds = attempt.risk.odds()
         for clock in 0..=at * slowest_split {
-          if best is some(time) and gives_up(chances, at, speed, attempt, odds, time - 1 - clock) {
+          if to_lead is some(time) and gives_up(chances, at, speed, attempt, odds, time - clock) {
             continue
           }
 

@@ -7,23 +7,23 @@ fn any_finish() -> Forecast {
   Forecast { after_crash: 0, after_time: List.filled(slowest_time + 1, 1000) }
 }
 
-fn percent_at_the_dunes(best: Int?, line: slope.Line) -> Text {
+fn percent_at_the_dunes(to_lead: Int?, line: slope.Line) -> Text {
   (course, run) = dunes_run()
-  pursuit = Pursuit.new(course, Chances.new(course), best, any_finish())
+  pursuit = Pursuit.new(course, Chances.new(course), to_lead, any_finish())
   attempt = runs.attempt(course, 4, run.speed, Move { line, pace: :brake })
   gain = pursuit.gain_with(4, attempt, attempt.risk.odds(), run.clock())
   (F64(gain) / F64(216 * 216 * 10)).to_fixed(0)
 }
 
 test percent_at_the_dunes {
-  49, :chute => "82"
-  49, :rim   => "60"
+  48, :chute => "82"
+  48, :rim   => "60"
   none, :rim => "94"
 }
 
 test "a rider's chances don't count on an outclassed move further down" {
   (course, run) = apron_run()
-  pursuit = Pursuit.new(course, Chances.new(course), 43, any_finish())
+  pursuit = Pursuit.new(course, Chances.new(course), 42, any_finish())
   [face, chute] = [slope.Line.face, :chute].map(line => {
     attempt = runs.attempt(course, 1, run.speed, Move { line, pace: :brake })
     pursuit.gain_with(1, attempt, attempt.risk.odds(), run.clock())
@@ -94,7 +94,7 @@ test "the last three stretches match a plain search" (
   after_time: List<Chance> =
     List.filled_by(slowest_time + 1, time => if time <= sure { 1000 } else { 400 })
   forecast = Forecast { after_crash: 100, after_time }
-  pursuit = Pursuit.new(course, Chances.new(course), best, forecast)
+  pursuit = Pursuit.new(course, Chances.new(course), best - 1, forecast)
   expect pursuit.gain_from(3, speed, 25) + 100 * Int(216).pow(3)
     == plain_chance(course, forecast, best, 3, speed, 25)
 }

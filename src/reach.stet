@@ -1,24 +1,25 @@
-// The finishing times that are still within a rider's reach, given perfect luck.
+// The finishing times that are still within a rider's reach, given perfect luck. Here, as in
+// aims, deadlines and chances, to make a time is to finish in that time or less.
 import ./runs { Move, Run, Speed, all_moves, attempt, slowest_time }
 import ./slope { Line, Slope, StretchIndex, stretch_count }
 
-// Whether, after this move, any moves at all could finish in less than `time`. Every move can come
+// Whether, after this move, any moves at all could finish in `time` or less. Every move can come
 // off cleanly, and a wobble only adds time, so only clean stretches need to be looked at.
-pub spec fn can_beat(course: Slope, run: Run, move: Move, time: Int) -> Bool {
+pub spec fn can_make(course: Slope, run: Run, move: Move, time: Int) -> Bool {
   next = attempt(course, run.splits.size, run.speed, move)
-  can_finish_under(course, run.splits.size + 1, next.speed, time - run.splits.sum() - next.seconds)
+  can_finish_within(course, run.splits.size + 1, next.speed, time - run.splits.sum() - next.seconds)
 }
 
-pub spec fn is_beatable(course: Slope, run: Run, time: Int) -> Bool {
-  any move: Move { can_beat(course, run, move, time) }
+pub spec fn is_in_reach(course: Slope, run: Run, time: Int) -> Bool {
+  any move: Move { can_make(course, run, move, time) }
 }
 
-pub spec fn can_finish_under(course: Slope, at: Int, speed: Speed, seconds: Int) -> Bool {
+pub spec fn can_finish_within(course: Slope, at: Int, speed: Speed, seconds: Int) -> Bool {
   decreases stretch_count - at
 
-  if not (0 <= at < stretch_count) { return seconds > 0 }
+  if not (0 <= at < stretch_count) { return seconds >= 0 }
   any move: Move {
-    can_finish_under(
+    can_finish_within(
       course,
       at + 1,
       attempt(course, at, speed, move).speed,
@@ -30,7 +31,7 @@ pub spec fn can_finish_under(course: Slope, at: Int, speed: Speed, seconds: Int)
 // The best finishing time that's still possible after this move.
 pub fn earliest_finish(course: Slope, run: Run, move: Move) -> Int {
   require not run.is_over()
-  claim every time: Int { can_beat(course, run, move, time) == (result < time) }
+  claim every time: Int { can_make(course, run, move, time) == (result <= time) }
   claim result <= slowest_time
 
   next = attempt(course, run.at(), run.speed, move)
@@ -41,44 +42,44 @@ pub fn earliest_finish(course: Slope, run: Run, move: Move) -> Int {
 // The best finishing time that's still possible with any move.
 pub fn earliest_of_all(course: Slope, run: Run) -> Int {
   require not run.is_over()
-  claim every time: Int { is_beatable(course, run, time) == (result < time) }
+  claim every time: Int { is_in_reach(course, run, time) == (result <= time) }
 
   proof flat_out_is_quickest(course, run.at(), run.speed)
   prove every time: Int {
-    is_beatable(course, run, time)
-      == can_finish_under(course, run.at(), run.speed, time - run.clock())
+    is_in_reach(course, run, time)
+      == can_finish_within(course, run.at(), run.speed, time - run.clock())
   }
 
   run.clock() + flat_out(course, run.at(), run.speed)
 }
 
-// The moves that leave some chance of finishing in less than `time`.
-pub fn moves_that_can_beat(course: Slope, run: Run, time: Int) -> List<Move> {
+// The moves that leave some chance of finishing in `time` or less.
+pub fn moves_that_can_make(course: Slope, run: Run, time: Int) -> List<Move> {
   require not run.is_over()
-  claim every move: Move { result.has(move) == can_beat(course, run, move, time) }
+  claim every move: Move { result.has(move) == can_make(course, run, move, time) }
 
   var moves = List<Move>()
   for index, move in all_moves {
     invariant every other: Move {
-      moves.has(other) == (all_moves[..index].has(other) and can_beat(course, run, other, time))
+      moves.has(other) == (all_moves[..index].has(other) and can_make(course, run, other, time))
     }
 
-    if earliest_finish(course, run, move) < time { moves.push(move) }
+    if earliest_finish(course, run, move) <= time { moves.push(move) }
   }
 
   moves
 }
 
-pub proof fn slower_is_easier_to_beat(course: Slope, run: Run, move: Move, time: Int) {
+pub proof fn slower_is_easier_to_make(course: Slope, run: Run, move: Move, time: Int) {
   require not run.is_over()
   claim every slower: Int {
-    if can_beat(course, run, move, time) and time <= slower { can_beat(course, run, move, slower) }
+    if can_make(course, run, move, time) and time <= slower { can_make(course, run, move, slower) }
   }
 
   flat_out_is_quickest(course, run.at() + 1, attempt(course, run.at(), run.speed, move).speed)
 }
 
-pub proof fn outclassing_beats_as_much(
+pub proof fn outclassing_makes_as_much(
   course: Slope,
   run: Run,
   better: Move,
@@ -86,7 +87,7 @@ pub proof fn outclassing_beats_as_much(
   time: Int,
 ) {
   require not run.is_over() and runs.outclasses(course, run.at(), run.speed, better, move)
-  claim if can_beat(course, run, move, time) { can_beat(course, run, better, time) }
+  claim if can_make(course, run, move, time) { can_make(course, run, better, time) }
 
   flat_out_is_quickest(course, run.at() + 1, attempt(course, run.at(), run.speed, move).speed)
 }
@@ -118,12 +119,13 @@ fn quickest_move(course: Slope, at: StretchIndex, speed: Speed) -> Move {
 proof fn flat_out_is_quickest(course: Slope, at: Progress, speed: Speed) {
   decreases stretch_count - at
   claim every seconds: Int {
-    can_finish_under(course, at, speed, seconds) == (flat_out(course, at, speed) < seconds)
+    can_finish_within(course, at, speed, seconds) == (flat_out(course, at, speed) <= seconds)
   }
 
   if at < stretch_count {
     prove every next: Speed, seconds: Int {
-      can_finish_under(course, at + 1, next, seconds) == (flat_out(course, at + 1, next) < seconds)
+      can_finish_within(course, at + 1, next, seconds)
+        == (flat_out(course, at + 1, next) <= seconds)
     } by {
       flat_out_is_quickest(course, at + 1, next)
     }

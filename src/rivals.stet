@@ -5,9 +5,9 @@ import random
 import ./chances { Chances }
 import ./forecast { Forecast }
 import ./pursuit { Pursuit }
-import ./reach { can_beat, is_beatable }
+import ./reach { can_make, is_in_reach }
 import ./runs { Move, Run, slowest_time }
-import ./scoring { Slot, Times, prize_for, rider_count, time_to_beat }
+import ./scoring { Slot, Times, prize_for, rider_count, time_to_lead }
 import ./slope { Slope }
 import ./standings { HeatsLeft, Points, Rider, Scores, Standings }
 import ./title { Outlook, Race, is_alive }
@@ -125,9 +125,11 @@ pub fn decide(view: View, run: Run, temper: Temper) -> Decision uses nothing {
   claim never uses random.Rng.next
 
   // A rider who sees a move that can win never chooses one that can't.
-  claim if time_to_beat(view.times) is some(best) {
+  claim if time_to_lead(view.times) is some(to_lead) {
     every move: Move {
-      if can_beat(view.course, run, move, best) { can_beat(view.course, run, result.move, best) }
+      if can_make(view.course, run, move, to_lead) {
+        can_make(view.course, run, result.move, to_lead)
+      }
     }
   }
 
@@ -146,9 +148,9 @@ pub fn decide(view: View, run: Run, temper: Temper) -> Decision uses nothing {
   }
 
   // The move can make the aim, which before the last heat takes the lead if anything can.
-  claim if result.aim is :time(aim) { can_beat(view.course, run, result.move, aim + 1) }
-  claim if view.scores is none and time_to_beat(view.times) is some(best) {
-    if is_beatable(view.course, run, best) { result.aim is :time(aim) and aim < best }
+  claim if result.aim is :time(aim) { can_make(view.course, run, result.move, aim) }
+  claim if view.scores is none and time_to_lead(view.times) is some(to_lead) {
+    if is_in_reach(view.course, run, to_lead) { result.aim is :time(aim) and aim <= to_lead }
   }
 
   chances = Chances.new(view.course)
@@ -162,7 +164,7 @@ pub fn decide(view: View, run: Run, temper: Temper) -> Decision uses nothing {
     (title_gain(view, run, pursuit, candidate), prospect.aim_value, prospect.overall_value)
   }) else panic("an aim is always within reach")
 
-  proof reach.slower_is_easier_to_beat(view.course, run, move, latest + 1)
+  proof reach.slower_is_easier_to_make(view.course, run, move, latest)
   aim = title_aim(view, run, pursuit, chances, move)
     else :time(weigh(view, run, temper, chances, move, latest).aim)
   Decision { move, aim }
@@ -173,9 +175,9 @@ pub fn decide(view: View, run: Run, temper: Temper) -> Decision uses nothing {
 // time that one it outclasses can.
 fn allowed_moves(view: View, run: Run, outlook: Outlook?, latest: Int) -> List<Move> {
   require not run.is_over()
-  proved require is_outlook_of(view, run, outlook), is_beatable(view.course, run, latest + 1)
+  proved require is_outlook_of(view, run, outlook), is_in_reach(view.course, run, latest)
   claim not result.is_empty()
-  claim every move in result { can_beat(view.course, run, move, latest + 1) }
+  claim every move in result { can_make(view.course, run, move, latest) }
   claim every move in result, other: Move {
     not runs.outclasses(view.course, run.at(), run.speed, other, move)
   }
@@ -187,15 +189,15 @@ fn allowed_moves(view: View, run: Run, outlook: Outlook?, latest: Int) -> List<M
   }
 
   cutoff = if outlook?.deadline() is some(deadline) { min(latest, deadline) } else { latest }
-  prove is_beatable(view.course, run, cutoff + 1)
+  prove is_in_reach(view.course, run, cutoff)
   prove every move: Move {
-    if can_beat(view.course, run, move, cutoff + 1) { can_beat(view.course, run, move, latest + 1) }
+    if can_make(view.course, run, move, cutoff) { can_make(view.course, run, move, latest) }
   } by {
-    reach.slower_is_easier_to_beat(view.course, run, move, cutoff + 1)
+    reach.slower_is_easier_to_make(view.course, run, move, cutoff)
   }
 
   prove every move: Move, other: Move {
-    if view.race() is some(race) and can_beat(view.course, run, move, cutoff + 1) {
+    if view.race() is some(race) and can_make(view.course, run, move, cutoff) {
       if keeps_hope(race, view.course, run, other) { keeps_hope(race, view.course, run, move) }
     }
   } by {
@@ -204,22 +206,22 @@ fn allowed_moves(view: View, run: Run, outlook: Outlook?, latest: Int) -> List<M
     }
   }
 
-  in_time = reach.moves_that_can_beat(view.course, run, cutoff + 1)
-  proof a_sound_move_is_as_quick(view.course, run, in_time[0], cutoff + 1)
+  in_time = reach.moves_that_can_make(view.course, run, cutoff)
+  proof a_sound_move_is_as_quick(view.course, run, in_time[0], cutoff)
   in_time.filter(move => not runs.is_outclassed(view.course, run.at(), run.speed, move))
 }
 
 // Whether, after this move, a crash or some finish could still make the rider champion.
 spec fn keeps_hope(race: Race, course: Slope, run: Run, move: Move) -> Bool {
   is_alive(race, none) or any time: Int {
-    time <= slowest_time and can_beat(course, run, move, time + 1) and is_alive(race, time)
+    time <= slowest_time and can_make(course, run, move, time) and is_alive(race, time)
   }
 }
 
 // This is none before the last heat.
 fn pursue_title(view: View, outlook: Outlook?, chances: Chances) -> Pursuit? {
   forecast = Forecast.new(try view.race(), try outlook, chances)
-  Pursuit.new(view.course, chances, time_to_beat(view.times), forecast)
+  Pursuit.new(view.course, chances, time_to_lead(view.times), forecast)
 }
 
 // Before the last heat, every move is level for the title.
@@ -235,13 +237,13 @@ fn title_gain(view: View, run: Run, pursuit: Pursuit?, move: Move) -> Int {
 fn title_aim(view: View, run: Run, pursuit: Pursuit?, chances: Chances, move: Move) -> Aim? {
   require not run.is_over()
   claim if pursuit is none { result is none }
-  claim if result is some(:time(aim)) { can_beat(view.course, run, move, aim + 1) }
+  claim if result is some(:time(aim)) { can_make(view.course, run, move, aim) }
 
   gains = try pursuit
   attempt = runs.attempt(view.course, run.at(), run.speed, move)
   odds = attempt.risk.odds()
   var aim: Aim? = none, most = 0
-  for time in reverse reach.earliest_finish(view.course, run, move)..slowest_time + 1 {
+  for time in reverse reach.earliest_finish(view.course, run, move)..=slowest_time {
     value =
       chances.ways_with(run.at(), attempt, odds, time - run.clock()) * gains.gain_of_finish(time)
     if value > most {
@@ -256,14 +258,14 @@ fn title_aim(view: View, run: Run, pursuit: Pursuit?, chances: Chances, move: Mo
 // While the lead is within reach, a rider only weighs the moves and the times that could take it.
 fn latest_aim(view: View, run: Run) -> Int {
   require not run.is_over()
-  claim is_beatable(view.course, run, result + 1)
-  claim if time_to_beat(view.times) is some(best) {
-    if is_beatable(view.course, run, best) { result < best }
+  claim is_in_reach(view.course, run, result)
+  claim if time_to_lead(view.times) is some(to_lead) {
+    if is_in_reach(view.course, run, to_lead) { result <= to_lead }
   }
 
   earliest = reach.earliest_of_all(view.course, run)
-  if time_to_beat(view.times) is some(best) and earliest < best {
-    best - 1
+  if time_to_lead(view.times) is some(to_lead) and earliest <= to_lead {
+    to_lead
   } else {
     max(earliest, slowest_time)
   }
@@ -283,14 +285,14 @@ fn weigh(
   latest: Int,
 ) -> Prospect {
   require not run.is_over()
-  proved require can_beat(view.course, run, move, latest + 1)
-  claim can_beat(view.course, run, move, result.aim + 1) and result.aim <= latest
+  proved require can_make(view.course, run, move, latest)
+  claim can_make(view.course, run, move, result.aim) and result.aim <= latest
 
   attempt = runs.attempt(view.course, run.at(), run.speed, move)
   odds = attempt.risk.odds()
   earliest = reach.earliest_finish(view.course, run, move)
   var prospect = Prospect { aim: earliest }, quicker_ways = 0
-  for time in earliest..slowest_time + 1 {
+  for time in earliest..=slowest_time {
     ways = chances.ways_with(run.at(), attempt, odds, time - run.clock())
     reward = worth(view, temper, chances, time)
     if time <= latest and F64(ways) * reward > prospect.aim_value {

@@ -28,6 +28,16 @@ pub fn time_to_beat(times: Times) -> Int? {
   times.filter_map(time => time).min()
 }
 
+// The slowest time that would take the lead, if anyone has posted one. A tie isn't enough.
+pub fn time_to_lead(times: Times) -> Int? {
+  claim (result is none) == (time_to_beat(times) is none)
+  claim if result is some(limit) and time_to_beat(times) is some(best) {
+    every time: Int { (time <= limit) == (time < best) }
+  }
+
+  (try time_to_beat(times)) - 1
+}
+
 // A time has to be beaten, so of two equal times the one that was posted first stays ahead.
 pub fn place(times: Times, slot: Slot) -> Int? {
   claim (result is none) == (times[slot] is none)

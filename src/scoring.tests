@@ -11,3 +11,8 @@ test time_to_beat {
   [55, none, 52, none]     => 52
   [none, none, none, none] => none
 }
+
+test time_to_lead {
+  [55, none, 52, none]     => 51
+  [none, none, none, none] => none
+}

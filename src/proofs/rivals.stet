@@ -13,7 +13,7 @@ proof fn deadline_keeps_hope(
   move: Move,
   other: Move,
 ) {
-  require not run.is_over() and can_beat(course, run, move, cutoff + 1)
+  require not run.is_over() and can_make(course, run, move, cutoff)
 
   spec earliest = reach.earliest_of_all(course, run)
 
@@ -24,19 +24,19 @@ proof fn deadline_keeps_hope(
   claim if keeps_hope(race, course, run, other) { keeps_hope(race, course, run, move) }
 
   spec finish = reach.earliest_finish(course, run, move)
-  reach.slower_is_easier_to_beat(course, run, move, cutoff + 1)
+  reach.slower_is_easier_to_make(course, run, move, cutoff)
   prove finish <= cutoff
   prove if outlook.alive is not none {
     title.meets(finish, outlook.alive) and is_alive(race, finish)
   }
 }
 
-// Whether some move that nothing outclasses could finish in less than `time`.
+// Whether some move that nothing outclasses could finish in `time` or less.
 spec fn has_sound_move(course: Slope, run: Run, time: Int) -> Bool {
   require not run.is_over()
 
   any move: Move {
-    can_beat(course, run, move, time) and every other: Move {
+    can_make(course, run, move, time) and every other: Move {
       not runs.outclasses(course, run.at(), run.speed, other, move)
     }
   }
@@ -51,12 +51,12 @@ spec fn drawbacks(attempt: runs.Attempt) -> Int {
 proof fn a_sound_move_is_as_quick(course: Slope, run: Run, move: Move, time: Int) {
   require not run.is_over()
   decreases drawbacks(runs.attempt(course, run.at(), run.speed, move))
-  claim if can_beat(course, run, move, time) { has_sound_move(course, run, time) }
+  claim if can_make(course, run, move, time) { has_sound_move(course, run, time) }
 
   spec found =
     runs.all_moves.first_where(other => runs.outclasses(course, run.at(), run.speed, other, move))
   if found is some(better) {
-    reach.outclassing_beats_as_much(course, run, better, move, time)
+    reach.outclassing_makes_as_much(course, run, better, move, time)
     a_sound_move_is_as_quick(course, run, better, time)
   }
 }
