@@ -3,14 +3,15 @@
 // Chances are exact. They're counted in ways: of all the rolls that could come up on the stretches
 // that are left, how many get there in time.
 import ./dice { Odds, roll_count }
+import ./grid { Grid }
 import ./runs { Attempt, Speed, all_moves, slowest_time, top_speed, wobble_seconds }
 import ./slope { Slope, StretchIndex, stretch_count }
 
-pub type Chances { ways: List<Int> }
+pub type Chances { ways: Grid }
 
 // Works backward from the finish line, so each stretch only needs the one below it.
 pub fn Chances.new(course: Slope) -> Chances {
-  var chances = Chances { ways: List.filled(stretch_count * top_speed * (slowest_time + 1), 0) }
+  var chances = Chances { ways: Grid.new() }
   for at in reverse 0..stretch_count {
     for speed in 1..=top_speed {
       for move in all_moves {
@@ -18,8 +19,7 @@ pub fn Chances.new(course: Slope) -> Chances {
         odds = attempt.risk.odds()
         for seconds in 0..=slowest_time {
           ways = chances.ways_with(at, attempt, odds, seconds)
-          index = index_of(at, speed, seconds)
-          chances.ways[index] = max(chances.ways[index], ways)
+          chances.ways.raise(at, speed, seconds, ways)
         }
       }
     }
@@ -51,9 +51,5 @@ fn Chances.ways_from(self, at: Int, speed: Speed, seconds: Int) -> Int {
   if at == stretch_count { return 1 }
 
   // No run takes longer than `slowest_time`, so any more time than that is no help.
-  @ways[index_of(at, speed, min(seconds, slowest_time))]
-}
-
-fn index_of(at: Int, speed: Speed, seconds: Int) -> Int {
-  (at * top_speed + speed - 1) * (slowest_time + 1) + seconds
+  @ways.get(at, speed, min(seconds, slowest_time))
 }

@@ -6,10 +6,11 @@
 import ./chances { Chances }
 import ./dice { Odds }
 import ./forecast { Forecast }
-import ./runs { Attempt, Speed, all_moves, slowest_split, slowest_time, top_speed, wobble_seconds }
+import ./grid { Grid }
+import ./runs { Attempt, Speed, all_moves, slowest_split, top_speed, wobble_seconds }
 import ./slope { Slope, StretchIndex, stretch_count }
 
-pub type Pursuit { forecast: Forecast, gains: List<Int> }
+pub type Pursuit { forecast: Forecast, gains: Grid }
 
 // `to_lead` is the slowest time that takes the lead. A rider has to choose a move that can make it
 // while there is one, so the other moves are left out, and a slow start that would force a dash is
@@ -20,8 +21,7 @@ pub fn Pursuit.new(
   to_lead: Int?,
   take forecast: Forecast,
 ) -> Pursuit {
-  gains = List.filled(stretch_count * top_speed * (slowest_time + 1), 0)
-  var pursuit = Pursuit { forecast, gains }
+  var pursuit = Pursuit { forecast, gains: Grid.new() }
   for at in reverse 0..stretch_count {
     for speed in 1..=top_speed {
       for move in all_moves {
@@ -35,8 +35,7 @@ pub fn Pursuit.new(
           }
 
           gain = pursuit.gain_with(at, attempt, odds, clock)
-          index = index_of(at, speed, clock)
-          pursuit.gains[index] = max(pursuit.gains[index], gain)
+          pursuit.gains.raise(at, speed, clock, gain)
         }
       }
     }
@@ -69,9 +68,5 @@ pub fn Pursuit.gain_of_finish(self, time: Int) -> Int {
 }
 
 fn Pursuit.gain_from(self, at: Int, speed: Speed, clock: Int) -> Int {
-  if at == stretch_count { @gain_of_finish(clock) } else { @gains[index_of(at, speed, clock)] }
-}
-
-fn index_of(at: Int, speed: Speed, clock: Int) -> Int {
-  (at * top_speed + speed - 1) * (slowest_time + 1) + clock
+  if at == stretch_count { @gain_of_finish(clock) } else { @gains.get(at, speed, clock) }
 }

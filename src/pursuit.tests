@@ -1,5 +1,5 @@
 import ./forecast { Chance }
-import ./runs { Move }
+import ./runs { Move, slowest_time }
 import ./samples { apron_run, dunes_run, ridden_slope }
 
 // A rider whose title only needs a finish.
