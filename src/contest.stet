@@ -3,13 +3,14 @@ import io
 import random
 import ./commands
 import ./dice { Roll }
-import ./rivals { Aim, Temper, View }
-import ./runs { Leg, Move, Run }
+import ./rivals { Temper }
+import ./runs { Aim, Leg, Move, Run }
 import ./scoring { Slot, Times, rider_count }
 import ./screen
 import ./slope { Slope }
 import ./standings { Bids, HeatsLeft, Points, Rider, Standings }
 import ./title { Outlook, Race }
+import ./views { View }
 
 type Contest { rng: random.Rng, input: io.Reader, standings: Standings }
 
@@ -293,7 +294,7 @@ fn Contest.rival_run(edit self, edit view: View, rider: Rider, temper: Temper) -
   claim result.is_over() and is_current(view, result, old view)
   claim last announce(_, who, outlook) returned _
     and who == rider
-    and rivals.is_outlook_of(old view, Run.new(), outlook)
+    and views.is_outlook_of(old view, Run.new(), outlook)
 
   var run = Run.new(), legs = List<(Aim, Leg)>()
   announce(view, rider, view.outlook(run))
@@ -334,7 +335,7 @@ fn Contest.player_run(edit self, edit view: View) -> Run {
   // The title line is for the heat as it stood at the top, and every menu is marked from that line.
   claim before screen.menu(_, _, deadline) {
     last announce(_, _, outlook) returned _
-      and rivals.is_outlook_of(old view, Run.new(), outlook)
+      and views.is_outlook_of(old view, Run.new(), outlook)
       and deadline == outlook?.deadline()
   }
 

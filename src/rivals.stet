@@ -6,11 +6,12 @@ import ./chances { Chances }
 import ./forecast { Forecast }
 import ./pursuit { Pursuit }
 import ./reach { can_make, is_in_reach }
-import ./runs { Move, Run, slowest_time }
-import ./scoring { Slot, Times, prize_for, rider_count, time_to_lead }
+import ./runs { Aim, Move, Run, slowest_time }
+import ./scoring { prize_for, rider_count, time_to_lead }
 import ./slope { Slope }
-import ./standings { HeatsLeft, Points, Rider, Scores, Standings }
+import ./standings { HeatsLeft, Points, Rider, Standings }
 import ./title { Outlook, Race, is_alive }
+import ./views { View, is_outlook_of }
 
 // `glory` is what a win is worth to the rider on top of its points.
 pub table Temper | glory: F64 | lowest_bid: Points | highest_bid: Points {
@@ -82,39 +83,6 @@ pub spec fn bid_for(usual: Int, table: Standings, rider: Rider, heats_left: Int)
   limit = if would_lose_tie { max(29 - gap, 0) } else { 30 - gap }
   min(if heats_left == 1 and 1 <= gap <= 30 { min(usual + 4, limit) } else { usual }, points)
 }
-
-// All that a rider knows of the heat. The player is shown the same, and the dice aren't in it.
-// Only the last heat is a race for the title, so only it has `scores`.
-pub data View { course: Slope, times: Times, slot: Slot, scores: Scores? = none }
-
-pub fn View.race(self) -> Race? {
-  claim result?.scores == @scores
-  claim if result is some(race) { race.times == @times and race.slot == @slot }
-
-  Race { scores: try @scores, times: @times, slot: @slot }
-}
-
-// What the rest of this run can mean for the title. It's none before the last heat.
-pub fn View.outlook(self, run: Run) -> Outlook? {
-  require not run.is_over()
-  claim is_outlook_of(self, run, result)
-
-  (try @race()).outlook(reach.earliest_of_all(@course, run))
-}
-
-// Whether this is true of the race, for a rider whose best possible time is that of this run.
-pub spec fn is_outlook_of(view: View, run: Run, outlook: Outlook?) -> Bool {
-  require not run.is_over()
-
-  race = view.race() else return outlook is none
-  earliest = reach.earliest_of_all(view.course, run)
-  outlook is some(needs)
-    and title.is_true_outlook(race, earliest, needs)
-    and if needs.deadline() is some(deadline) { earliest <= deadline }
-}
-
-// The finishing time that the rider is trying for. Only a rider for the title settles for any.
-pub type Aim = time(Int) | any_finish
 
 pub data Decision { move: Move, aim: Aim }
 

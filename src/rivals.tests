@@ -3,8 +3,8 @@ import ./runs { all_moves }
 import ./samples {
   CloseScores, apron_run, dunes_run, ridden_slope, sample_slope, sure_roll, scores_of,
 }
-import ./scoring { time_to_beat }
-import ./standings { Wins, standings_of }
+import ./scoring { Slot, Times, time_to_beat }
+import ./standings { Scores, Wins, standings_of }
 
 // Rides with perfect luck, and returns the time and the chance of getting down with those moves.
 fn lucky_run(times: Times, slot: Slot, temper: Temper) -> (Int, F64) {

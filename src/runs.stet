@@ -129,6 +129,10 @@ pub fn Run.finishing_time(self) -> Int? {
   if @splits.size == stretch_count { @clock() } else { none }
 }
 
+// The finishing time that a computer rider is trying for. Only one who rides for the title settles
+// for any.
+pub type Aim = time(Int) | any_finish
+
 // What happened on one stretch.
 pub data Leg {
   at: StretchIndex,

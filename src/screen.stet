@@ -2,12 +2,12 @@
 import unicode
 import ./dice { Ground, Risk, roll_count }
 import ./reach
-import ./rivals { Aim, View }
-import ./runs { Leg, Run, all_moves, wobble_seconds }
+import ./runs { Aim, Leg, Run, all_moves, wobble_seconds }
 import ./scoring { time_to_beat }
 import ./slope { Line, Slope, Track, stretch_count }
 import ./standings { Bids, Rider, Standings }
 import ./title { Need, Outlook }
+import ./views { View }
 
 pub const introduction = """
   You race steady Vesna, reckless Bruno and thrifty Tephra down a volcano.
