@@ -1,14 +1,16 @@
 // Runs the contest, and talks with the player.
 import io
 import random
+import ./bidding
 import ./commands
 import ./dice { Roll }
-import ./rivals { Temper }
+import ./rivals
 import ./runs { Aim, Leg, Move, Run }
 import ./scoring { Slot, Times, rider_count }
 import ./screen
 import ./slope { Slope }
 import ./standings { Bids, HeatsLeft, Points, Rider, Standings }
+import ./tempers { Temper, temper_of }
 import ./title { Outlook, Race }
 import ./views { View }
 
@@ -64,8 +66,8 @@ spec fn are_carried(table: Standings) -> Bool {
 
 fn Contest.play_heat(edit self, heats_left: HeatsLeft) {
   // The bids go by the points that the heat began with.
-  claim before Contest.auction(bidding, _, left) {
-    bidding.standings == old @standings and left == heats_left
+  claim before Contest.auction(playing, _, left) {
+    playing.standings == old @standings and left == heats_left
   }
 
   // Each rider gets the slope as the last one left it, and the times that were really posted.
@@ -202,8 +204,8 @@ fn Contest.auction(edit self, view: View, heats_left: HeatsLeft) -> List<Rider> 
 
   var bids: Bids = [0; rider_count]
   for rider in Rider.all {
-    bids[Int(rider)] = if rivals.temper_of(rider) is some(temper) {
-      rivals.bid(temper, @standings, rider, heats_left, edit @rng)
+    bids[Int(rider)] = if temper_of(rider) is some(temper) {
+      bidding.bid(temper, @standings, rider, heats_left, edit @rng)
     } else {
       @player_bid(view)
     }
@@ -232,9 +234,9 @@ spec fn bids_between(
   low: Int,
   high: Int,
 ) -> Bool {
-  rivals.bid_for(low, table, rider, heats_left)
+  bidding.bid_for(low, table, rider, heats_left)
     <= bids[Int(rider)]
-    <= rivals.bid_for(high, table, rider, heats_left)
+    <= bidding.bid_for(high, table, rider, heats_left)
 }
 
 fn Contest.player_bid(edit self, view: View) -> Points {
@@ -261,7 +263,7 @@ fn Contest.take_turn(edit self, edit view: View, rider: Rider) -> Run {
   // The view goes to this rider, and their run comes back, with nothing changed on the way.
   claim before Contest.player_run(_, given) { given == old view and rider == :you }
   claim before Contest.rival_run(_, given, who, temper) {
-    given == old view and who == rider and rivals.temper_of(rider) == temper
+    given == old view and who == rider and temper_of(rider) == temper
   }
 
   claim if succeeds {
@@ -269,7 +271,7 @@ fn Contest.take_turn(edit self, edit view: View, rider: Rider) -> Run {
       or (last Contest.rival_run(_, left, _, _) returned run and left == view and run == result)
   }
 
-  if rivals.temper_of(rider) is some(temper) {
+  if temper_of(rider) is some(temper) {
     @rival_run(edit view, rider, temper)
   } else {
     @player_run(edit view)

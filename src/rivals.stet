@@ -1,4 +1,4 @@
-// How computer riders bid and ride.
+// How a computer rider chooses its move.
 part proofs/rivals
 
 import random
@@ -9,80 +9,9 @@ import ./reach { can_make, is_in_reach }
 import ./runs { Aim, Move, Run, slowest_time }
 import ./scoring { prize_for, rider_count, time_to_lead }
 import ./slope { Slope }
-import ./standings { HeatsLeft, Points, Rider, Standings }
+import ./tempers { Temper }
 import ./title { Outlook, Race, is_alive }
 import ./views { View, is_outlook_of }
-
-// `glory` is what a win is worth to the rider on top of its points.
-pub table Temper | glory: F64 | lowest_bid: Points | highest_bid: Points {
-  steady         | 5.0        | 2                  | 6
-  reckless       | 30.0       | 3                  | 8
-  thrifty        | 0.0        | 0                  | 5
-}
-
-// The player has no temper, and decides for themselves.
-pub table temper_of(rider: Rider) -> Temper? {
-  :you    => none
-  :vesna  => :steady
-  :bruno  => :reckless
-  :tephra => :thrifty
-}
-
-// What a rider who can still catch the leader adds to their bid in the last heat.
-const chaser_raise = 4
-
-// `table` is the standings before the auction, and `heats_left` counts this one.
-pub fn bid(
-  temper: Temper,
-  table: Standings,
-  rider: Rider,
-  heats_left: HeatsLeft,
-  edit rng: random.Rng,
-) -> Points {
-  claim result <= table.points(rider)
-  claim bid_for(temper.lowest_bid, table, rider, heats_left)
-    <= result
-    <= bid_for(temper.highest_bid, table, rider, heats_left)
-
-  // Nobody bids away a title that's already won, or a last gap that a win would close.
-  spec margin = table.lead(rider)
-  claim if margin >= 30 * heats_left { margin - result >= 30 * heats_left }
-  claim if heats_left == 1 and -30 <= margin < 0 { margin - result + 30 >= 0 }
-
-  // This is drawn even when it isn't used, so that the standings don't change the dice that follow.
-  usual = rng.between(temper.lowest_bid, temper.highest_bid)
-  points = table.points(rider)
-  lead = table.lead(rider)
-  top_prize = prize_for(1)
-
-  // A contest can have so many heats that multiplying would overflow.
-  if lead / top_prize >= heats_left { return 0 }
-  if heats_left > 1 or lead >= 0 { return min(usual, points) }
-
-  // A chaser who would lose a tie, even with this heat's win, has to end a point ahead.
-  leader = table.best_score()
-  loses_tie = table.wins(rider) + 1 < leader.wins
-  needed = leader.points + if loses_tie { 1 } else { 0 }
-
-  // A rider with nothing to spare bids 0, since the leader's own bid may yet bring them in reach.
-  spare = max(points + top_prize - needed, 0)
-  min(min(usual + chaser_raise, spare), points)
-}
-
-// The rule in NOTES.md, for a rider whose usual random bid is `usual`.
-pub spec fn bid_for(usual: Int, table: Standings, rider: Rider, heats_left: Int) -> Int {
-  points = table.points(rider)
-  lead = table.lead(rider)
-  gap = -lead
-  if lead >= 30 * heats_left or (heats_left == 1 and gap > 30) { return 0 }
-
-  would_lose_tie = any other: Rider {
-    table.points(other) == points + gap and table.wins(rider) + 1 < table.wins(other)
-  }
-
-  limit = if would_lose_tie { max(29 - gap, 0) } else { 30 - gap }
-  min(if heats_left == 1 and 1 <= gap <= 30 { min(usual + 4, limit) } else { usual }, points)
-}
 
 pub data Decision { move: Move, aim: Aim }
 

@@ -4,7 +4,12 @@ import ./samples {
   CloseScores, apron_run, dunes_run, ridden_slope, sample_slope, sure_roll, scores_of,
 }
 import ./scoring { Slot, Times, time_to_beat }
-import ./standings { Scores, Wins, standings_of }
+import ./standings { Points, Rider, Scores }
+import ./tempers { temper_of }
+
+type Best = Int where 25 <= it <= 90
+
+// --- Riding for a time ---
 
 // Rides with perfect luck, and returns the time and the chance of getting down with those moves.
 fn lucky_run(times: Times, slot: Slot, temper: Temper) -> (Int, F64) {
@@ -35,6 +40,53 @@ test "a rider goes flat out when nothing less can win, but not for a tie" {
   expect chasing(43).1 > 0.9
 }
 
+test "a rider who can't win races for the next place" {
+  expect 43 < lucky_run([30, 70, none, none], 3, :thrifty).0 < 70
+}
+
+test "the first rider allows for those to come, and a reckless one more so" {
+  alone = lucky_run([none; 4], 3, :thrifty).0
+  thrifty = lucky_run([none; 4], 0, :thrifty).0
+  reckless = lucky_run([none; 4], 0, :reckless).0
+  expect reckless < thrifty < alone
+}
+
+test "Bruno values a win well above its points, Vesna a little, and Tephra no more" {
+  wins = [Rider.bruno, :vesna, :tephra]
+    .filter_map(rider => temper_of(rider))
+    .map(temper => expected_prize(temper, 1, 0, 0.0))
+  expect wins == [60.0, 35.0, 30.0]
+}
+
+test "a rider steers around an exposed vent, and into exposed ash" {
+  var view = View { course: sample_slope(), times: [55, none, none, none], slot: 3 }
+  line = decide(view, Run.new(), :steady).move.line
+
+  var smooth = copy view
+  smooth.course.cut(0, line, :ash)
+  expect decide(smooth, Run.new(), :steady).move.line == line
+
+  view.course.cut(0, line, :vent)
+  expect decide(view, Run.new(), :steady).move.line != line
+}
+
+// The chance table knows nothing of `earliest_finish`, so it's a second opinion on what can win.
+test "a rider with any chance to win keeps one" (seed: Int, best: Best, temper: Temper) {
+  var view = View { course: ridden_slope(seed), times: [best, none, none, none], slot: 1 }
+  var run = Run.new(), rng = random.stream(seed, 1)
+  while not run.is_over() {
+    chances = Chances.new(view.course)
+    left = best - 1 - run.clock()
+    move = decide(view, run, temper).move
+    attempt = runs.attempt(view.course, run.at(), run.speed, move)
+    expect (chances.ways_with(run.at(), attempt, attempt.risk.odds(), left) > 0)
+      == (chances.within(run.at(), run.speed, left) > 0.0)
+    _ = run.ride(edit view.course, move, dice.throw(edit rng))
+  }
+}
+
+// --- Avoiding needless risk ---
+
 // The last rider's move on the last stretch, after five clean chutes that end with some braking.
 fn last_move(take course: Slope, brakes: Int, seconds_to_spare: Int) -> Move {
   var run = Run.new()
@@ -61,46 +113,6 @@ test "the last rider takes the safer move even if it wins by less" {
   var course = sample_slope()
   course.cut(5, :chute, :cinders)
   expect last_move(course, 2, 12) == Move { line: :chute, pace: :brake }
-}
-
-test "a rider who can't win races for the next place" {
-  expect 43 < lucky_run([30, 70, none, none], 3, :thrifty).0 < 70
-}
-
-test "the first rider allows for those to come, and a reckless one more so" {
-  alone = lucky_run([none; 4], 3, :thrifty).0
-  thrifty = lucky_run([none; 4], 0, :thrifty).0
-  reckless = lucky_run([none; 4], 0, :reckless).0
-  expect reckless < thrifty < alone
-}
-
-test "a rider steers around an exposed vent, and into exposed ash" {
-  var view = View { course: sample_slope(), times: [55, none, none, none], slot: 3 }
-  line = decide(view, Run.new(), :steady).move.line
-
-  var smooth = copy view
-  smooth.course.cut(0, line, :ash)
-  expect decide(smooth, Run.new(), :steady).move.line == line
-
-  view.course.cut(0, line, :vent)
-  expect decide(view, Run.new(), :steady).move.line != line
-}
-
-type Best = Int where 25 <= it <= 90
-
-// The chance table knows nothing of `earliest_finish`, so it's a second opinion on what can win.
-test "a rider with any chance to win keeps one" (seed: Int, best: Best, temper: Temper) {
-  var view = View { course: ridden_slope(seed), times: [best, none, none, none], slot: 1 }
-  var run = Run.new(), rng = random.stream(seed, 1)
-  while not run.is_over() {
-    chances = Chances.new(view.course)
-    left = best - 1 - run.clock()
-    move = decide(view, run, temper).move
-    attempt = runs.attempt(view.course, run.at(), run.speed, move)
-    expect (chances.ways_with(run.at(), attempt, attempt.risk.odds(), left) > 0)
-      == (chances.within(run.at(), run.speed, left) > 0.0)
-    _ = run.ride(edit view.course, move, dice.throw(edit rng))
-  }
 }
 
 // Whether another move is likelier to get down, and no less likely to make any time that matters.
@@ -142,6 +154,8 @@ test "no rider takes a risk that buys nothing" (seed: Int, tempers: [Temper; 4])
     }
   }
 }
+
+// --- Riding for the title ---
 
 // With these points, the last rider down takes the title with any finish, and not with a crash.
 const needs_a_finish: Scores = scores_of([0, 0, 50, 49])
@@ -246,87 +260,4 @@ test "in a last heat, a rider keeps any hope of the title and of the best time" 
 
     view.times[slot] = run.finishing_time()
   }
-}
-
-test "Bruno values a win well above its points, Vesna a little, and Tephra no more" {
-  wins = [Rider.bruno, :vesna, :tephra]
-    .filter_map(rider => temper_of(rider))
-    .map(temper => expected_prize(temper, 1, 0, 0.0))
-  expect wins == [60.0, 35.0, 30.0]
-}
-
-test "a rider with few points bids what they have" (seed: Int) {
-  var rng = random.new(seed)
-  expect bid(:reckless, standings_of([1; 4]), :bruno, 4, edit rng) == 1
-  expect bid(:reckless, standings_of([0; 4]), :bruno, 4, edit rng) == 0
-  expect 3 <= bid(:reckless, standings_of([100; 4]), :bruno, 4, edit rng) <= 8
-}
-
-// To show that wins play no part in a bid, a test tries it with each of these.
-const assorted_wins: List<[Wins; 4]> = [[0, 0, 0, 0], [3, 0, 1, 2], [0, 3, 2, 1]]
-
-// The lowest and highest bids of Vesna, Bruno and Tephra. The player's score comes first.
-fn bid_ranges(points: [Points; 4], wins: [Wins; 4], heats_left: HeatsLeft) -> List<(Int, Int)> {
-  table = standings_of(points, wins)
-  var rng = random.new(1), ranges = List<(Int, Int)>()
-  for rider in Rider.all {
-    temper = temper_of(rider) else continue
-    var bids = List<Int>()
-    for _ in 0..200 { bids.push(bid(temper, table, rider, heats_left, edit rng)) }
-
-    bids.sort()
-    ranges.push((bids[0], bids[199]))
-  }
-
-  ranges
-}
-
-test "in the last heat, a rider who can catch the leader bids more, and keeps the gap in reach" {
-  // With these wins, no chaser would lose a tie.
-  tie_safe_wins: [Wins; 4] = each([0, 0, 0, 0], [1, 3, 0, 2])
-  expect bid_ranges([50, 45, 26, 6], tie_safe_wins, 1) == [(6, 10), (6, 6), (0, 0)]
-
-  wins = each(assorted_wins)
-  expect bid_ranges([20, 72, 42, 30], wins, 1) == [(0, 0), (0, 0), (0, 0)]
-  expect bid_ranges([20, 20, 19, 3], wins, 1) == [(2, 6), (7, 12), (3, 3)]
-  expect bid_ranges([20, 71, 42, 40], wins, 1) == [(2, 6), (1, 1), (0, 0)]
-}
-
-// Vesna has no wins. Bruno has 50 points and 1 win, and the player has 50 too.
-fn vesna_bids(points: Points, your_wins: Wins) -> (Int, Int) {
-  // Tephra has the most wins, but doesn't lead on points.
-  bid_ranges([50, points, 50, 49], [your_wins, 0, 1, 3], 1)[0]
-}
-
-test vesna_bids {
-  40, 2 => (6, 10)
-  22, 2 => (1, 1)
-  21, 2 => (0, 0)
-  20, 2 => (0, 0)
-  19, 2 => (0, 0)
-  22, 1 => (2, 2)
-  21, 1 => (1, 1)
-  20, 1 => (0, 0)
-  19, 1 => (0, 0)
-}
-
-test "a rider who trails by more than 30 bids nothing, but only in the last heat" {
-  wins = each(assorted_wins)
-  expect bid_ranges([50, 19, 10, 5], wins, 1) == [(0, 0), (0, 0), (0, 0)]
-  expect bid_ranges([50, 19, 10, 5], wins, 2) == [(2, 6), (3, 8), (0, 5)]
-}
-
-test "in any heat, a rider who can't be passed on points bids nothing" {
-  wins = each(assorted_wins)
-  expect bid_ranges([20, 20, 80, 10], wins, 2) == [(2, 6), (0, 0), (0, 5)]
-  expect bid_ranges([20, 20, 79, 10], wins, 2) == [(2, 6), (3, 8), (0, 5)]
-  expect bid_ranges([20, 20, 40, 10], wins, 2) == [(2, 6), (3, 8), (0, 5)]
-  expect bid_ranges([20, 20, 80, 10], wins, Int.max_value()) == [(2, 6), (3, 8), (0, 5)]
-}
-
-test "a bid of nothing doesn't change the dice that follow" (seed: Int) {
-  var safe = random.new(seed), level = random.new(seed)
-  _ = bid(:steady, standings_of([40, 100, 40, 40]), :vesna, 2, edit safe)
-  _ = bid(:steady, standings_of([100; 4]), :vesna, 2, edit level)
-  expect dice.throw(edit safe) == dice.throw(edit level)
 }
