@@ -2,9 +2,9 @@
 //
 // Chances are exact. They're counted in ways: of all the rolls that could come up on the stretches
 // that are left, how many get there in time.
-import ./dice { Odds, roll_count }
+import ./dice { roll_count }
 import ./grid { Grid }
-import ./runs { Attempt, Speed, all_moves, slowest_time, top_speed, wobble_seconds }
+import ./runs { Offer, Speed, all_moves, slowest_time, top_speed, wobble_seconds }
 import ./slope { Slope, StretchIndex, stretch_count }
 
 pub type Chances { ways: Grid }
@@ -15,11 +15,9 @@ pub fn Chances.new(course: Slope) -> Chances {
   for at in reverse 0..stretch_count {
     for speed in 1..=top_speed {
       for move in all_moves {
-        attempt = runs.attempt(course, at, speed, move)
-        odds = attempt.risk.odds()
+        offer = runs.offer(course, at, speed, move)
         for seconds in 0..=slowest_time {
-          ways = chances.ways_with(at, attempt, odds, seconds)
-          chances.ways.raise(at, speed, seconds, ways)
+          chances.ways.raise(at, speed, seconds, chances.ways_with(offer, seconds))
         }
       }
     }
@@ -33,17 +31,11 @@ pub fn Chances.within(self, at: StretchIndex, speed: Speed, seconds: Int) -> F64
   F64(@ways_from(at, speed, seconds)) / F64(roll_count).powi(stretch_count - at)
 }
 
-// The ways to finish in `seconds` or less that begin with this attempt.
-pub fn Chances.ways_with(
-  self,
-  at: StretchIndex,
-  attempt: Attempt,
-  odds: Odds,
-  seconds: Int,
-) -> Int {
-  left = seconds - attempt.seconds
-  odds.clean * @ways_from(at + 1, attempt.speed, left)
-    + odds.wobble * @ways_from(at + 1, attempt.speed, left - wobble_seconds)
+// The ways to finish in `seconds` or less that begin with this offer.
+pub fn Chances.ways_with(self, offer: Offer, seconds: Int) -> Int {
+  left = seconds - offer.seconds
+  offer.odds.clean * @ways_from(offer.at + 1, offer.speed, left)
+    + offer.odds.wobble * @ways_from(offer.at + 1, offer.speed, left - wobble_seconds)
 }
 
 fn Chances.ways_from(self, at: Int, speed: Speed, seconds: Int) -> Int {

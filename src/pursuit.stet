@@ -4,11 +4,10 @@
 // all the rolls that could come up on the stretches that are left, so they're exact. They're all 0
 // once the title is certain or lost.
 import ./chances { Chances }
-import ./dice { Odds }
 import ./forecast { Forecast }
 import ./grid { Grid }
-import ./runs { Attempt, Speed, all_moves, slowest_split, top_speed, wobble_seconds }
-import ./slope { Slope, StretchIndex, stretch_count }
+import ./runs { Offer, Speed, all_moves, slowest_split, top_speed, wobble_seconds }
+import ./slope { Slope, stretch_count }
 
 pub type Pursuit { forecast: Forecast, gains: Grid }
 
@@ -27,15 +26,11 @@ pub fn Pursuit.new(
       for move in all_moves {
         if runs.is_outclassed(course, at, speed, move) { continue }
 
-        attempt = runs.attempt(course, at, speed, move)
-        odds = attempt.risk.odds()
+        offer = runs.offer(course, at, speed, move)
         for clock in 0..=at * slowest_split {
-          if to_lead is some(time) and gives_up(chances, at, speed, attempt, odds, time - clock) {
-            continue
-          }
+          if to_lead is some(time) and gives_up(chances, speed, offer, time - clock) { continue }
 
-          gain = pursuit.gain_with(at, attempt, odds, clock)
-          pursuit.gains.raise(at, speed, clock, gain)
+          pursuit.gains.raise(at, speed, clock, pursuit.gain_with(offer, clock))
         }
       }
     }
@@ -44,23 +39,16 @@ pub fn Pursuit.new(
   pursuit
 }
 
-// Whether this attempt can't finish within `seconds`, though another could.
-fn gives_up(
-  chances: Chances,
-  at: StretchIndex,
-  speed: Speed,
-  attempt: Attempt,
-  odds: Odds,
-  seconds: Int,
-) -> Bool {
-  chances.ways_with(at, attempt, odds, seconds) == 0 and chances.within(at, speed, seconds) > 0.0
+// Whether this offer can't finish within `seconds`, though another at this speed could.
+fn gives_up(chances: Chances, speed: Speed, offer: Offer, seconds: Int) -> Bool {
+  chances.ways_with(offer, seconds) == 0 and chances.within(offer.at, speed, seconds) > 0.0
 }
 
-// The gain from beginning with this attempt, with `clock` seconds gone.
-pub fn Pursuit.gain_with(self, at: StretchIndex, attempt: Attempt, odds: Odds, clock: Int) -> Int {
-  later = clock + attempt.seconds
-  odds.clean * @gain_from(at + 1, attempt.speed, later)
-    + odds.wobble * @gain_from(at + 1, attempt.speed, later + wobble_seconds)
+// The gain from beginning with this offer, with `clock` seconds gone.
+pub fn Pursuit.gain_with(self, offer: Offer, clock: Int) -> Int {
+  later = clock + offer.seconds
+  offer.odds.clean * @gain_from(offer.at + 1, offer.speed, later)
+    + offer.odds.wobble * @gain_from(offer.at + 1, offer.speed, later + wobble_seconds)
 }
 
 pub fn Pursuit.gain_of_finish(self, time: Int) -> Int {

@@ -1,5 +1,5 @@
 import ./forecast { Chance }
-import ./runs { Move, slowest_time }
+import ./runs { Attempt, Move, slowest_time }
 import ./samples { apron_run, dunes_run, ridden_slope }
 
 // A rider whose title only needs a finish.
@@ -10,8 +10,8 @@ fn any_finish() -> Forecast {
 fn percent_at_the_dunes(to_lead: Int?, line: slope.Line) -> Text {
   (course, run) = dunes_run()
   pursuit = Pursuit.new(course, Chances.new(course), to_lead, any_finish())
-  attempt = runs.attempt(course, 4, run.speed, Move { line, pace: :brake })
-  gain = pursuit.gain_with(4, attempt, attempt.risk.odds(), run.clock())
+  offer = runs.offer(course, 4, run.speed, Move { line, pace: :brake })
+  gain = pursuit.gain_with(offer, run.clock())
   (F64(gain) / F64(216 * 216 * 10)).to_fixed(0)
 }
 
@@ -25,8 +25,8 @@ test "a rider's chances don't count on an outclassed move further down" {
   (course, run) = apron_run()
   pursuit = Pursuit.new(course, Chances.new(course), 42, any_finish())
   [face, chute] = [slope.Line.face, :chute].map(line => {
-    attempt = runs.attempt(course, 1, run.speed, Move { line, pace: :brake })
-    pursuit.gain_with(1, attempt, attempt.risk.odds(), run.clock())
+    offer = runs.offer(course, 1, run.speed, Move { line, pace: :brake })
+    pursuit.gain_with(offer, run.clock())
   }) else panic("not two gains")
 
   expect pursuit.gain_from(1, run.speed, run.clock()) == face < chute

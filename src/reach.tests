@@ -14,8 +14,8 @@ test "the earliest finish is the first time that has any chance" (seed: Int) {
   chances = Chances.new(course)
   for move in all_moves {
     time = earliest_finish(course, Run.new(), move)
-    next = attempt(course, 0, runs.start_speed, move)
-    expect chances.ways_with(0, next, next.risk.odds(), time) > 0
-    expect chances.ways_with(0, next, next.risk.odds(), time - 1) == 0
+    next = runs.offer(course, 0, runs.start_speed, move)
+    expect chances.ways_with(next, time) > 0
+    expect chances.ways_with(next, time - 1) == 0
   }
 }

@@ -2,6 +2,7 @@
 part proofs/rivals
 
 import random
+import ./candidates { Candidate }
 import ./chances { Chances }
 import ./forecast { Forecast }
 import ./pursuit { Pursuit }
@@ -56,14 +57,15 @@ pub fn decide(view: View, run: Run, temper: Temper) -> Decision uses nothing {
   latest = latest_aim(view, run)
   moves = allowed_moves(view, run, outlook, latest)
   prove not moves.is_empty()  // So the panic below can't happen.
-  move = moves.max_by(candidate => {
-    prospect = weigh(view, run, temper, chances, candidate, latest)
-    (title_gain(view, run, pursuit, candidate), prospect.aim_value, prospect.overall_value)
+  move = moves.max_by(move => {
+    candidate = Candidate.new(view.course, run, move)
+    prospect = weigh(view, temper, chances, candidate, latest)
+    (title_gain(pursuit, candidate), prospect.aim_value, prospect.overall_value)
   }) else panic("an aim is always within reach")
 
-  proof reach.slower_is_easier_to_make(view.course, run, move, latest)
-  aim = title_aim(view, run, pursuit, chances, move)
-    else :time(weigh(view, run, temper, chances, move, latest).aim)
+  chosen = Candidate.new(view.course, run, move)
+  aim = title_aim(pursuit, chances, chosen)
+    else :time(weigh(view, temper, chances, chosen, latest).aim)
   Decision { move, aim }
 }
 
@@ -122,27 +124,20 @@ fn pursue_title(view: View, outlook: Outlook?, chances: Chances) -> Pursuit? {
 }
 
 // Before the last heat, every move is level for the title.
-fn title_gain(view: View, run: Run, pursuit: Pursuit?, move: Move) -> Int {
-  require not run.is_over()
-
-  attempt = runs.attempt(view.course, run.at(), run.speed, move)
-  pursuit?.gain_with(run.at(), attempt, attempt.risk.odds(), run.clock()) else 0
+fn title_gain(pursuit: Pursuit?, candidate: Candidate) -> Int {
+  pursuit?.gain_with(candidate.offer, candidate.clock) else 0
 }
 
 // The time whose gain for the title is most worth its risk after this move, and of equal ones the
 // easiest. It's none if no finish gains anything, as when the title is certain or lost.
-fn title_aim(view: View, run: Run, pursuit: Pursuit?, chances: Chances, move: Move) -> Aim? {
-  require not run.is_over()
+fn title_aim(pursuit: Pursuit?, chances: Chances, candidate: Candidate) -> Aim? {
   claim if pursuit is none { result is none }
-  claim if result is some(:time(aim)) { can_make(view.course, run, move, aim) }
+  claim if result is some(:time(aim)) { candidate.earliest <= aim }
 
   gains = try pursuit
-  attempt = runs.attempt(view.course, run.at(), run.speed, move)
-  odds = attempt.risk.odds()
   var aim: Aim? = none, most = 0
-  for time in reverse reach.earliest_finish(view.course, run, move)..=slowest_time {
-    value =
-      chances.ways_with(run.at(), attempt, odds, time - run.clock()) * gains.gain_of_finish(time)
+  for time in reverse candidate.earliest..=slowest_time {
+    value = candidate.ways_to_make(chances, time) * gains.gain_of_finish(time)
     if value > most {
       aim = if time == slowest_time { :any_finish } else { :time(time) }
       most = value
@@ -175,22 +170,17 @@ data Prospect { aim: Int, aim_value: F64 = 0.0, overall_value: F64 = 0.0 }
 
 fn weigh(
   view: View,
-  run: Run,
   temper: Temper,
   chances: Chances,
-  move: Move,
+  candidate: Candidate,
   latest: Int,
 ) -> Prospect {
-  require not run.is_over()
-  proved require can_make(view.course, run, move, latest)
-  claim can_make(view.course, run, move, result.aim) and result.aim <= latest
+  proved require candidate.earliest <= latest
+  claim candidate.earliest <= result.aim <= latest
 
-  attempt = runs.attempt(view.course, run.at(), run.speed, move)
-  odds = attempt.risk.odds()
-  earliest = reach.earliest_finish(view.course, run, move)
-  var prospect = Prospect { aim: earliest }, quicker_ways = 0
-  for time in earliest..=slowest_time {
-    ways = chances.ways_with(run.at(), attempt, odds, time - run.clock())
+  var prospect = Prospect { aim: candidate.earliest }, quicker_ways = 0
+  for time in candidate.earliest..=slowest_time {
+    ways = candidate.ways_to_make(chances, time)
     reward = worth(view, temper, chances, time)
     if time <= latest and F64(ways) * reward > prospect.aim_value {
       prospect.aim = time

@@ -78,9 +78,8 @@ test "a rider with any chance to win keeps one" (seed: Int, best: Best, temper: 
     chances = Chances.new(view.course)
     left = best - 1 - run.clock()
     move = decide(view, run, temper).move
-    attempt = runs.attempt(view.course, run.at(), run.speed, move)
-    expect (chances.ways_with(run.at(), attempt, attempt.risk.odds(), left) > 0)
-      == (chances.within(run.at(), run.speed, left) > 0.0)
+    offer = runs.offer(view.course, run.at(), run.speed, move)
+    expect (chances.ways_with(offer, left) > 0) == (chances.within(run.at(), run.speed, left) > 0.0)
     _ = run.ride(edit view.course, move, dice.throw(edit rng))
   }
 }
@@ -123,9 +122,9 @@ fn is_needless_risk(view: View, run: Run, chosen: Move) -> Bool {
     .filled_by(slowest_time, time => time)
     .filter(time => { view.slot < 3 or view.times.has(time + 1) })
 
-  taken = runs.attempt(view.course, run.at(), run.speed, chosen)
+  taken = runs.offer(view.course, run.at(), run.speed, chosen)
   all_moves.any(move => {
-    other = runs.attempt(view.course, run.at(), run.speed, move)
+    other = runs.offer(view.course, run.at(), run.speed, move)
     ways_within(chances, run, other, slowest_time) > ways_within(chances, run, taken, slowest_time)
       and times_that_matter.all(time => {
         ways_within(chances, run, other, time) >= ways_within(chances, run, taken, time)
@@ -133,8 +132,8 @@ fn is_needless_risk(view: View, run: Run, chosen: Move) -> Bool {
   })
 }
 
-fn ways_within(chances: Chances, run: Run, attempt: runs.Attempt, time: Int) -> Int {
-  chances.ways_with(run.at(), attempt, attempt.risk.odds(), time - run.clock())
+fn ways_within(chances: Chances, run: Run, offer: runs.Offer, time: Int) -> Int {
+  chances.ways_with(offer, time - run.clock())
 }
 
 test "no rider takes a risk that buys nothing" (seed: Int, tempers: [Temper; 4]) {

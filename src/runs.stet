@@ -1,5 +1,5 @@
 // One rider's run down the slope.
-import ./dice { Ground, Outcome, Risk, Roll }
+import ./dice { Ground, Odds, Outcome, Risk, Roll }
 import ./slope { Line, Slope, StretchIndex, stretch_count }
 
 pub const top_speed = 5
@@ -54,6 +54,14 @@ pub fn attempt(course: Slope, at: StretchIndex, entry_speed: Speed, move: Move) 
     seconds: site.length(move.line).ceil_div(meters_per_second(speed)) - track.ruts,
     risk: Risk { difficulty: speed + track.ruts + bend - move.line.grip, ground: track.ground },
   }
+}
+
+// An attempt on the stretch `at`, with its odds worked out, for a search that uses them many times.
+pub data Offer { at: StretchIndex, speed: Speed, seconds: CleanSeconds, odds: Odds }
+
+pub fn offer(course: Slope, at: StretchIndex, entry_speed: Speed, move: Move) -> Offer {
+  tried = attempt(course, at, entry_speed, move)
+  Offer { at, speed: tried.speed, seconds: tried.seconds, odds: tried.risk.odds() }
 }
 
 // Whether the first move is no slower than the second, no likelier to crash and at least as likely
