@@ -1,5 +1,5 @@
 import ./forecast { Chance }
-import ./runs { Attempt, Move, slowest_time }
+import ./runs { Attempt, Move }
 import ./samples { apron_run, dunes_run, ridden_slope }
 
 // A rider whose title only needs a finish.

@@ -4,7 +4,6 @@ part proofs/rivals
 import random
 import ./candidates { Candidate }
 import ./chances { Chances }
-import ./forecast { Forecast }
 import ./pursuit { Pursuit }
 import ./reach { can_make, is_in_reach }
 import ./runs { Aim, Move, Run, slowest_time }
@@ -53,18 +52,20 @@ pub fn decide(view: View, run: Run, temper: Temper) -> Decision uses nothing {
 
   chances = Chances.new(view.course)
   outlook = view.outlook(run)
-  pursuit = pursue_title(view, outlook, chances)
+  pursuit = Pursuit.of(view, outlook, chances)
   latest = latest_aim(view, run)
   moves = allowed_moves(view, run, outlook, latest)
   prove not moves.is_empty()  // So the panic below can't happen.
+
+  // The title comes first. Before the last heat there's no pursuit, so every move is level for it.
   move = moves.max_by(move => {
     candidate = Candidate.new(view.course, run, move)
     prospect = weigh(view, temper, chances, candidate, latest)
-    (title_gain(pursuit, candidate), prospect.aim_value, prospect.overall_value)
+    (pursuit?.gain_of(candidate) else 0, prospect.aim_value, prospect.overall_value)
   }) else panic("an aim is always within reach")
 
   chosen = Candidate.new(view.course, run, move)
-  aim = title_aim(pursuit, chances, chosen)
+  aim = pursuit?.aim_after(chosen, chances)
     else :time(weigh(view, temper, chances, chosen, latest).aim)
   Decision { move, aim }
 }
@@ -115,36 +116,6 @@ spec fn keeps_hope(race: Race, course: Slope, run: Run, move: Move) -> Bool {
   is_alive(race, none) or any time: Int {
     time <= slowest_time and can_make(course, run, move, time) and is_alive(race, time)
   }
-}
-
-// This is none before the last heat.
-fn pursue_title(view: View, outlook: Outlook?, chances: Chances) -> Pursuit? {
-  forecast = Forecast.new(try view.race(), try outlook, chances)
-  Pursuit.new(view.course, chances, time_to_lead(view.times), forecast)
-}
-
-// Before the last heat, every move is level for the title.
-fn title_gain(pursuit: Pursuit?, candidate: Candidate) -> Int {
-  pursuit?.gain_with(candidate.offer, candidate.clock) else 0
-}
-
-// The time whose gain for the title is most worth its risk after this move, and of equal ones the
-// easiest. It's none if no finish gains anything, as when the title is certain or lost.
-fn title_aim(pursuit: Pursuit?, chances: Chances, candidate: Candidate) -> Aim? {
-  claim if pursuit is none { result is none }
-  claim if result is some(:time(aim)) { candidate.earliest <= aim }
-
-  gains = try pursuit
-  var aim: Aim? = none, most = 0
-  for time in reverse candidate.earliest..=slowest_time {
-    value = candidate.ways_to_make(chances, time) * gains.gain_of_finish(time)
-    if value > most {
-      aim = if time == slowest_time { :any_finish } else { :time(time) }
-      most = value
-    }
-  }
-
-  aim
 }
 
 // While the lead is within reach, a rider only weighs the moves and the times that could take it.
