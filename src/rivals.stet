@@ -89,25 +89,8 @@ fn allowed_moves(view: View, run: Run, outlook: Outlook?, latest: Int) -> List<M
   }
 
   cutoff = if outlook?.deadline() is some(deadline) { min(latest, deadline) } else { latest }
-  prove is_in_reach(view.course, run, cutoff)
-  prove every move: Move {
-    if can_make(view.course, run, move, cutoff) { can_make(view.course, run, move, latest) }
-  } by {
-    reach.slower_is_easier_to_make(view.course, run, move, cutoff)
-  }
-
-  prove every move: Move, other: Move {
-    if view.race() is some(race) and can_make(view.course, run, move, cutoff) {
-      if keeps_hope(race, view.course, run, other) { keeps_hope(race, view.course, run, move) }
-    }
-  } by {
-    if view.race() is some(race) and outlook is some(needs) {
-      deadline_keeps_hope(race, view.course, run, needs, cutoff, move, other)
-    }
-  }
-
+  proof cutoff_is_safe(view, run, outlook, latest, cutoff)
   in_time = reach.moves_that_can_make(view.course, run, cutoff)
-  proof a_sound_move_is_as_quick(view.course, run, in_time[0], cutoff)
   in_time.filter(move => not runs.is_outclassed(view.course, run.at(), run.speed, move))
 }
 

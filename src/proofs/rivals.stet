@@ -4,6 +4,36 @@ part of rivals
 
 import ../dice
 
+// All that `allowed_moves` needs to know of its cutoff.
+proof fn cutoff_is_safe(view: View, run: Run, outlook: Outlook?, latest: Int, cutoff: Int) {
+  require not run.is_over()
+  require is_outlook_of(view, run, outlook) and is_in_reach(view.course, run, latest)
+  require cutoff
+    == if outlook?.deadline() is some(deadline) { min(latest, deadline) } else { latest }
+
+  claim has_sound_move(view.course, run, cutoff)
+  claim every move: Move {
+    if can_make(view.course, run, move, cutoff) { can_make(view.course, run, move, latest) }
+  } by {
+    reach.slower_is_easier_to_make(view.course, run, move, cutoff)
+  }
+
+  claim every move: Move, other: Move {
+    if view.race() is some(race) and can_make(view.course, run, move, cutoff) {
+      if keeps_hope(race, view.course, run, other) { keeps_hope(race, view.course, run, move) }
+    }
+  } by {
+    if view.race() is some(race) and outlook is some(needs) {
+      deadline_keeps_hope(race, view.course, run, needs, cutoff, move, other)
+    }
+  }
+
+  prove is_in_reach(view.course, run, cutoff)
+
+  spec in_time = reach.moves_that_can_make(view.course, run, cutoff)
+  a_sound_move_is_as_quick(view.course, run, in_time[0], cutoff)
+}
+
 proof fn deadline_keeps_hope(
   race: Race,
   course: Slope,
