@@ -1,9 +1,10 @@
-// Runs the contest, and talks with the player.
+// Runs the contest: its heats, their auctions and each rider's run.
 import io
 import random
 import ./bidding
 import ./commands
 import ./dice { Roll }
+import ./prompts { Quit, ask, has_player_left, say }
 import ./rivals
 import ./runs { Aim, Leg, Move, Run }
 import ./scoring { Slot, Times, rider_count }
@@ -15,9 +16,6 @@ import ./title { Outlook, Race }
 import ./views { View }
 
 type Contest { rng: random.Rng, input: io.Reader, standings: Standings }
-
-// The player has typed quit, or their input has ended.
-type Quit {}
 
 pub fn play(heats: Int, take rng: random.Rng, take input: io.Reader) {
   // The contest is played to its end, unless the player chooses to leave.
@@ -48,12 +46,6 @@ pub fn play(heats: Int, take rng: random.Rng, take input: io.Reader) {
   }
 
   say(screen.champions(contest.standings))
-}
-
-// Whether the latest thing that was read is the whole word quit, or the end of the input.
-spec fn has_player_left() -> Bool {
-  last io.Reader.read_line returned line
-    and if line is some(bytes) { bytes.utf8_lossy().trim().lower_ascii() == "quit" }
 }
 
 // Whether these are the standings that the latest heat left, or 15 points each and no wins if there
@@ -243,14 +235,20 @@ fn Contest.player_bid(edit self, view: View) -> Points {
   claim if succeeds { 0 <= result <= @standings.points(:you) }
 
   // The bid is the one that was typed, and only one that's out of reach is asked for again.
-  claim if succeeds { last Contest.ask<Int> returned typed and typed == result }
-  claim before Contest.ask<Int>(_, _, _, _) {
-    every Contest.ask<Int> returned typed { typed < 0 or typed > (old @standings).points(:you) }
+  claim if succeeds { last ask<Int> returned typed and typed == result }
+  claim before ask<Int>(_, _, _, _, _) {
+    every ask<Int> returned typed { typed < 0 or typed > (old @standings).points(:you) }
   }
 
   say("Everyone pays their bid in points, and the highest bid starts last.")
   loop {
-    bid = @ask(view, "Your bid? (0 to {@standings.points(:you)})", commands.parse_bid)
+    bid = ask(
+      edit @input,
+      view,
+      @standings,
+      "Your bid? (0 to {@standings.points(:you)})",
+      commands.parse_bid,
+    )
     if @standings.can_afford(:you, bid) { return bid }
     Console.print("You can't bid {bid}.")
   }
@@ -322,8 +320,8 @@ fn Contest.player_run(edit self, edit view: View) -> Run {
   }
 
   claim before Run.ride(_, _, move, _) {
-    Contest.ask<Move>.calls.size == Run.ride.calls.size + 1
-      and last Contest.ask<Move> returned typed
+    ask<Move>.calls.size == Run.ride.calls.size + 1
+      and last ask<Move> returned typed
       and typed == move
   }
 
@@ -331,7 +329,7 @@ fn Contest.player_run(edit self, edit view: View) -> Run {
 
   // The player is shown the heat as it stands, just as a computer rider is.
   claim before screen.menu(shown, run, _) { is_current(shown, run, old view) }
-  claim before Contest.ask<Move>(_, asked, _, _) { last screen.menu(asked, _, _) returned _ }
+  claim before ask<Move>(_, asked, _, _, _) { last screen.menu(asked, _, _) returned _ }
   claim if succeeds { result.is_over() and is_current(view, result, old view) }
 
   // The title line is for the heat as it stood at the top, and every menu is marked from that line.
@@ -356,7 +354,13 @@ fn Contest.player_run(edit self, edit view: View) -> Run {
     invariant is_current(view, run, old view)
 
     say(screen.menu(view, run, outlook?.deadline()))
-    move = @ask(view, "Your move? (1 to 6, or such as \"face brake\")", commands.parse_move)
+    move = ask(
+      edit @input,
+      view,
+      @standings,
+      "Your move? (1 to 6, or such as \"face brake\")",
+      commands.parse_move,
+    )
     Console.print(screen.story(run.ride(edit view.course, move, dice.throw(edit @rng))))
   }
 
@@ -390,32 +394,4 @@ spec fn is_fresh_throw(roll: Roll) -> Bool {
   dice.throw.calls.size == Run.ride.calls.size + 1
     and last dice.throw returned thrown
     and thrown == roll
-}
-
-// Asks until `parse` accepts a line, and answers any requests on the way.
-fn Contest.ask<T: Owned>(edit self, view: View, question: Str, parse: fn(Str) -> T?) -> T {
-  claim if fails Quit(_) { has_player_left() }
-
-  loop {
-    Console.print(question)
-    bytes = @input.read_line() else fail Quit {}
-    line = bytes.utf8_lossy()
-    if parse(line) is some(answer) { return answer }
-    match commands.parse_request(line) {
-      some(:help) => Console.print(screen.rules)
-      some(:map) => Console.print(screen.map(view.course))
-      some(:standings) => Console.print(screen.standings_table(@standings))
-      some(:quit) => fail Quit {}
-      some(:partial_quit) => Console.print("Type quit in full to abandon the contest.")
-      none =>
-        Console.print("That isn't a choice here. You can also type help, map, standings or quit.")
-    }
-  }
-}
-
-// Prints a new paragraph.
-fn say(text: Str) {
-  claim Console.print("\n{text}") called
-
-  Console.print("\n{text}")
 }
