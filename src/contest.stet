@@ -1,5 +1,5 @@
 // Runs the contest: its heats, their auctions and each rider's run.
-part specs/contest
+part proofs/contest, specs/contest
 
 import io
 import random
@@ -112,15 +112,8 @@ fn Contest.play_heat(edit self, heats_left: HeatsLeft) {
   var view = View { course: slope.draw(edit @rng), times: [none; rider_count], slot: 0 }
   Console.print("Fresh ash covers the slope.\n{screen.map(view.course)}")
   order = @auction(view, heats_left)
-
-  // Stating what the auction left keeps the proofs about points and wins quick.
-  prove is_permutation(order, Rider.all)
-  prove last Standings.hold_auction(_, bids, _) returned _ and every rider: Rider {
-    @standings.points(rider) == (old @standings).points(rider) - bids[Int(rider)]
-      and @standings.wins(rider) == (old @standings).wins(rider)
-  }
-
   if heats_left == 1 { view.scores = @standings.in_order(order) }
+
   var finished = List<Run>()
   for slot, rider in order {
     invariant Contest.take_turn.calls.size == slot
@@ -134,18 +127,7 @@ fn Contest.play_heat(edit self, heats_left: HeatsLeft) {
   }
 
   @standings.award_heat(order, view.times)
-  prove if view.scores is some(scores) {
-    every slot: Slot {
-      @standings.points(order[slot]) == title.final_points(scores, view.times, slot)
-        and @standings.wins(order[slot]) == title.final_wins(scores, view.times, slot)
-    }
-  }
-
-  // Every rider has a slot, so nobody outside the order can outscore the champion.
-  prove every rider: Rider {
-    order[0] == rider or order[1] == rider or order[2] == rider or order[3] == rider
-  }
-
+  proof champion_ranks_first(@standings, order, view)
   say(screen.results(view, order, finished))
 }
 
@@ -175,6 +157,14 @@ fn Contest.auction(edit self, view: View, heats_left: HeatsLeft) -> List<Rider> 
   }
 
   claim if succeeds { is_permutation(result, Rider.all) }
+
+  // Each rider pays their bid, and keeps their wins.
+  claim if succeeds {
+    last Standings.hold_auction(_, bids, _) returned _ and every rider: Rider {
+      @standings.points(rider) == (old @standings).points(rider) - bids[Int(rider)]
+        and @standings.wins(rider) == (old @standings).wins(rider)
+    }
+  }
 
   var bids: Bids = [0; rider_count]
   for rider in Rider.all {
