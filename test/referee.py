@@ -32,6 +32,9 @@ CONTESTS, CONTESTS_WITH_BEST_PLAY, LAST_HEATS_WITH_BEST_PLAY = 300, 20, 80
 # Fewer than one contest in a hundred is settled by heats won, so these are played as well.
 SEEDS_SETTLED_BY_WINS = [531, 582, 722, 913]
 
+# Scores compare by points, and then by wins.
+Score = collections.namedtuple("Score", "points wins")
+
 # `odds` has the crash odds that were printed for each move.
 Leg = collections.namedtuple("Leg", "text move odds ground danger pair result")
 
@@ -53,6 +56,10 @@ def count_outcomes(difficulty, known_ground):
         outcome(difficulty + ROUGHNESS[known_ground or ground], a + b)
         for ground in GROUND_DIE for a in FACES for b in FACES
     )
+
+
+def with_prize(score, prize):
+    return Score(score.points + prize, score.wins + (prize == 30))
 
 
 def words(text):
@@ -133,32 +140,28 @@ class Slope:
 
 
 class Race:
-    """The last heat as a rider starts. `totals` and `posted` are in starting order.
+    """The last heat as a rider starts. `scores` and `posted` are in starting order, and a crash is None."""
 
-    A total is a rider's points and wins, and a crash is None.
-    """
-
-    def __init__(self, totals, posted, earliest):
-        self.totals, self.posted, self.slot = totals, posted, len(posted)
+    def __init__(self, scores, posted, earliest):
+        self.scores, self.posted, self.slot = scores, posted, len(posted)
         self.verdicts = functools.cache(self.verdicts)
 
         # From the worst result to the best.
         results = [None, *reversed(TIMES[earliest:])]
-        words = {None: "even with a crash", TIMES[-1]: "with any finish"}
+        phrases = {None: "even with a crash", TIMES[-1]: "with any finish"}
         worst = {}
         for kind, holds in ("sure", all), ("alive", any):
             for result in results:
                 if holds(self.verdicts(result)):
-                    worst.setdefault(words.get(result, f"with {result}s or less"), kind)
+                    worst.setdefault(phrases.get(result, f"with {result}s or less"), kind)
                     break
         self.line = f"Title: {', '.join(f'{kind} {half}' for half, kind in worst.items()) or 'out of reach'}."
 
     def is_won(self, result, later):
         times = [*self.posted, result, *later]
-        final = list(self.totals)
+        final = list(self.scores)
         for (_, slot), prize in zip(sorted((t, s) for s, t in enumerate(times) if t is not None), PRIZES):
-            points, wins = final[slot]
-            final[slot] = points + prize, wins + (prize == 30)
+            final[slot] = with_prize(final[slot], prize)
         return final[self.slot] == max(final)
 
     def verdicts(self, result):
@@ -251,20 +254,21 @@ def check_map_requests(slope, text):
         tally["maps asked for"] += 1
 
 
-def riders_above(rider, points, wins):
-    return sum((points[other], wins[other]) > (points[rider], wins[rider]) for other in points)
+def riders_above(rider, scores):
+    return sum(other > scores[rider] for other in scores.values())
 
 
-def standings(points, wins):
-    ranks = {rider: riders_above(rider, points, wins) for rider in points}
+def standings(scores):
+    ranks = {rider: riders_above(rider, scores) for rider in scores}
     return words("Standings Points Wins\n" + "\n".join(
-        f"{PLACES[ranks[rider]]} {rider} {points[rider]} {wins[rider]}" for rider in sorted(points, key=ranks.get)
+        f"{PLACES[ranks[rider]]} {rider} {scores[rider].points} {scores[rider].wins}"
+        for rider in sorted(scores, key=ranks.get)
     ))
 
 
-def check_standings_requests(points, wins, text):
+def check_standings_requests(scores, text):
     for answer in text.split("> standings\n")[1:]:
-        assert words(answer).startswith(standings(points, wins))
+        assert words(answer).startswith(standings(scores))
         tally["standings asked for"] += 1
 
 
@@ -410,41 +414,43 @@ def check_run(slope, rider, slot, text, posted, race, checks_best_play):
     return sum(splits), summary
 
 
-def check_rival_bid(rider, bid, points, wins, heats_left):
-    gap = max(total for other, total in points.items() if other != rider) - points[rider]
+def check_rival_bid(rider, bid, scores, heats_left):
+    points, wins = scores[rider]
+    others = [score for other, score in scores.items() if other != rider]
+    gap = max(other.points for other in others) - points
     if -gap >= 30 * heats_left:
         assert bid == 0
-        tally["bids by a rider who can't be caught"] += 1
+        tally["bids by a rider who can't be passed on points"] += 1
     elif heats_left == 1 and gap > 30:
         assert bid == 0
         tally["bids by a distant rider"] += 1
     elif heats_left == 1 and 1 <= gap <= 30:
-        leaders = [other for other in points if points[other] == max(points.values())]
-        loses_tie = any(wins[rider] + 1 < wins[leader] for leader in leaders)
+        leaders = [other for other in others if other.points == points + gap]
+        loses_tie = any(wins + 1 < leader.wins for leader in leaders)
         limit = max(29 - gap, 0) if loses_tie else 30 - gap
-        assert bid in [min(usual + 4, limit, points[rider]) for usual in BIDS[rider]]
+        assert bid in [min(usual + 4, limit, points) for usual in BIDS[rider]]
         tally["bids held down by the tie-break"] += loses_tie and bid == 29 - gap
         tally["bids to catch the leader"] += 1
     else:
-        assert bid in [min(usual, points[rider]) for usual in BIDS[rider]]
-        if points[rider] > max(BIDS[rider]):
+        assert bid in [min(usual, points) for usual in BIDS[rider]]
+        if points > max(BIDS[rider]):
             free_bids[rider].add(bid)
 
 
-def check_heat(heat, points, wins, heats_left, checks_best_play):
+def check_heat(heat, scores, heats_left, checks_best_play):
     auction, *runs = heat.split("\n--- ")
-    check_standings_requests(points, wins, auction)
+    check_standings_requests(scores, auction)
     bids = re.findall(r"^\d\w\w +(\w+) +(\d+) +(\d+)$", auction.split("Points left")[1], re.M)
-    assert sorted(rider for rider, _, _ in bids) == sorted(points)
-    priority = [(int(bid), -points[rider]) for rider, bid, _ in bids]
+    assert sorted(rider for rider, _, _ in bids) == sorted(scores)
+    priority = [(int(bid), -scores[rider].points) for rider, bid, _ in bids]
     assert priority == sorted(priority)
-    points_before = dict(points)
+    scores_before = dict(scores)
     for rider, bid, left in bids:
-        assert int(bid) <= points[rider]
+        assert int(bid) <= scores[rider].points
         if rider in BIDS:
-            check_rival_bid(rider, int(bid), points_before, wins, heats_left)
-        points[rider] -= int(bid)
-        assert points[rider] == int(left)
+            check_rival_bid(rider, int(bid), scores_before, heats_left)
+        scores[rider] = scores[rider]._replace(points=scores[rider].points - int(bid))
+        assert scores[rider].points == int(left)
 
     slope, times, summaries = Slope(heat), {}, {}
     assert slope.map() in words(auction.split("Your bid?")[0])
@@ -458,11 +464,10 @@ def check_heat(heat, points, wins, heats_left, checks_best_play):
         race = None
         if heats_left == 1:
             posted = [times.get(other) for other, _, _ in bids[:slot]]
-            totals = [(points[other], wins[other]) for other, _, _ in bids]
-            race = Race(totals, posted, min(slope.earliest(0, 2).values()))
+            race = Race([scores[other] for other, _, _ in bids], posted, min(slope.earliest(0, 2).values()))
             assert text.splitlines()[1] == race.line
         assert text.count("Title:") == (race is not None)
-        check_standings_requests(points, wins, text)
+        check_standings_requests(scores, text)
         if rider == "You" and slot > 0:
             assert slope.map() in words(text.split("Stretch 1:")[0])
             tally["later starts by the player"] += 1
@@ -472,22 +477,22 @@ def check_heat(heat, points, wins, heats_left, checks_best_play):
 
     results = ["Rider Run Points"]
     for rider, place, prize in zip(sorted(times, key=times.get), PLACES, PRIZES):
-        points[rider] += prize
-        wins[rider] += prize == 30
+        scores[rider] = with_prize(scores[rider], prize)
         results.append(f"{place} {rider} {summaries[rider]} +{prize}")
     results += [f"out {rider} {summary} +0" for rider, summary in summaries.items() if rider not in times]
-    assert words("\n".join(results)) + standings(points, wins) in words(runs[-1])
+    assert words("\n".join(results)) + standings(scores) in words(runs[-1])
 
     if heats_left == 1:
         for (rider, _, _), text in zip(bids, runs):
-            check_title_line(text, times.get(rider), riders_above(rider, points, wins) == 0)
+            check_title_line(text, times.get(rider), riders_above(rider, scores) == 0)
 
 
-def last_line(points, wins):
-    champions = [rider for rider in points if riders_above(rider, points, wins) == 0]
+def last_line(scores):
+    champions = [rider for rider in scores if riders_above(rider, scores) == 0]
     if len(champions) > 1:
         return f"{', '.join(champions[:-1])} and {champions[-1]} share the title."
-    why = ", on heats won" * (list(points.values()).count(max(points.values())) > 1)
+    points = [score.points for score in scores.values()]
+    why = ", on heats won" * (points.count(max(points)) > 1)
     if champions == ["You"]:
         return f"You are the champion of the Cinders{why}!"
     return f"{champions[0]} is the champion of the Cinders{why}."
@@ -507,17 +512,16 @@ def check_contest(seed):
     lines = iter(typed)
     output = re.sub(r"^Your \w+\? .*", lambda prompt: f"{prompt[0]}\n> {next(lines)}", output, flags=re.M)
 
-    points = dict.fromkeys(["You", "Vesna", "Bruno", "Tephra"], 15)
-    wins = dict.fromkeys(points, 0)
+    scores = dict.fromkeys(["You", "Vesna", "Bruno", "Tephra"], Score(points=15, wins=0))
     heats = output.split("=== Heat")[1:]
     assert len(heats) == 4
     for played, heat in enumerate(heats):
         heats_left = len(heats) - played
         checked = LAST_HEATS_WITH_BEST_PLAY if heats_left == 1 else CONTESTS_WITH_BEST_PLAY
         is_close_finish = heats_left == 1 and seed in SEEDS_SETTLED_BY_WINS
-        check_heat(heat, points, wins, heats_left, seed < checked or is_close_finish)
-    assert output.splitlines()[-1] == last_line(points, wins)
-    tally["titles on heats won"] += "on heats won" in last_line(points, wins)
+        check_heat(heat, scores, heats_left, seed < checked or is_close_finish)
+    assert output.splitlines()[-1] == last_line(scores)
+    tally["titles on heats won"] += "on heats won" in last_line(scores)
 
 
 for seed in [*range(CONTESTS), *SEEDS_SETTLED_BY_WINS]:
@@ -533,7 +537,8 @@ assert tally["choices checked for best play"] > 1000
 assert tally["choices where some moves were outclassed"] > 1000
 assert tally["later starts by the player"] > 300 and tally["maps asked for"] > 300
 assert tally["standings asked for"] > 300 and tally["titles on heats won"] > 2
-assert tally["bids by a rider who can't be caught"] > 20 and tally["bids to catch the leader"] > 100
+assert tally["bids by a rider who can't be passed on points"] > 20
+assert tally["bids to catch the leader"] > 100
 assert tally["bids by a distant rider"] > 100 and tally["bids held down by the tie-break"] > 5
 assert tally["moves taken that were marked no title"] > 50
 assert tally["choices where only some moves kept a title hope"] > 100
