@@ -35,6 +35,13 @@ SEEDS_SETTLED_BY_WINS = [531, 582, 722, 913]
 # Scores compare by points, and then by wins.
 Score = collections.namedtuple("Score", "points wins")
 
+# A run as it starts. `posted` has the finishing times so far, and `best` is the least of them or None.
+# Only the last heat has a `race`.
+Turn = collections.namedtuple("Turn", "rider slot slope posted best race")
+
+# Where a rider is at the top of a stretch.
+Sled = collections.namedtuple("Sled", "at speed clock")
+
 # `odds` has the crash odds that were printed for each move.
 Leg = collections.namedtuple("Leg", "text move odds ground danger pair result")
 
@@ -75,6 +82,13 @@ class Slope:
         self.length = [dict(zip(GRIP, map(int, row[1:]))) for row in rows]
         self.ground = {}
         self.ruts = collections.Counter()
+
+    def is_unseen(self, at, line):
+        return (at, line) not in self.ground
+
+    def cut(self, at, line, ground):
+        self.ground[at, line] = ground
+        self.ruts[at, line] = min(self.ruts[at, line] + 1, 3)
 
     def track(self, at, line):
         return f"{self.ground.get((at, line), '?')} {'|' * self.ruts[at, line]}"
@@ -272,7 +286,9 @@ def check_standings_requests(scores, text):
         tally["standings asked for"] += 1
 
 
-def menu(slope, at, speed, clock, best, race):
+def menu(turn, sled):
+    slope, best, race = turn.slope, turn.best, turn.race
+    at, speed, clock = sled
     deadline = race and re.search(r"(\d+)s or less\.$", race.line)
     target = f"{best}s to beat" if best else "no time to beat yet"
     rows = [
@@ -303,8 +319,12 @@ def verdict(time, best):
     return f"into the lead by {best - time}s!" if time < best else f"{time - best}s off the lead."
 
 
-def check_best_play(slope, rider, slot, posted, race, at, speed, clock, aim, move):
+def check_best_play(turn, sled, leg):
     """Checks a rival's aim and move, from nothing but what had been printed before the choice."""
+    rider, slot, slope, posted, _, race = turn
+    at, speed, clock = sled
+    shown = re.search(r" (?:(\d+)s|any) ", leg.text)[1]
+    aim, move = int(shown) if shown else "any", leg.move
     ways, followers = slope.ways(), 3 - slot
 
     def chance(at, speed, seconds):
@@ -357,60 +377,90 @@ def check_best_play(slope, rider, slot, posted, race, at, speed, clock, aim, mov
     tally["choices checked for best play"] += 1
 
 
-def check_run(slope, rider, slot, text, posted, race, checks_best_play):
+def stretch_time(slope, sled, leg):
+    _, seconds, _ = slope.attempt(sled.at, sled.speed, *leg.move)
+    return seconds + (2 if leg.result == "wobble" else 0)
+
+
+def check_player_leg(turn, sled, leg):
+    """Checks the menu, that the move is the one that was typed, and how the stretch is told."""
+    assert words(leg.text).startswith(menu(turn, sled))
+    check_map_requests(turn.slope, leg.text)
+    assert leg.move == MOVES[int(re.search(r"^> (\d)\nYou take", leg.text, re.M)[1]) - 1]
+    assert ("The ground die is" in leg.text) == turn.slope.is_unseen(sled.at, leg.move[0])
+    if leg.result != "crash":
+        assert f" {stretch_time(turn.slope, sled, leg)}s.\n" in leg.text.split("Against danger")[1]
+
+
+def check_rival_leg(turn, sled, leg):
+    """Checks a rival's row, and that its move is one that the rules allow."""
+    assert leg.text.startswith(turn.slope.site[sled.at])
+    assert ("?" in leg.text) == turn.slope.is_unseen(sled.at, leg.move[0])
+
+    sound = turn.slope.sound_moves(sled.at, sled.speed)
+    assert leg.move in sound
+    tally["choices where some moves were outclassed"] += len(sound) < 6
+
+    finishes = {move: sled.clock + rest for move, rest in turn.slope.earliest(sled.at, sled.speed).items()}
+    if turn.best is not None:
+        winning = [move for move, time in finishes.items() if time < turn.best]
+        assert leg.move in winning or not winning
+        tally["choices where only some moves could win"] += 0 < len(winning) < 6
+    if turn.race:
+        hopeful = [move for move, time in finishes.items() if any(turn.race.verdicts(time))]
+        assert leg.move in hopeful or not hopeful
+        tally["choices where only some moves kept a title hope"] += 0 < len(hopeful) < 6
+
+
+def check_roll(turn, sled, leg):
+    """Checks the printed odds, and that the ground, the danger and the result follow the rules."""
+    for offered, shown in leg.odds.items():
+        assert Fraction(shown) == Fraction(turn.slope.odds(sled.at, sled.speed, *offered)["crash"], 216)
+
+    _, _, difficulty = turn.slope.attempt(sled.at, sled.speed, *leg.move)
+    assert turn.slope.ground.get((sled.at, leg.move[0]), leg.ground) == leg.ground
+    assert leg.danger == difficulty + ROUGHNESS[leg.ground]
+    assert leg.result == outcome(leg.danger, sum(leg.pair))
+
+
+def record_roll(thrower, is_new_ground, leg):
+    """Keeps what the tests of the dice need, once all the contests have been played."""
+    chance = float(Fraction(leg.odds[leg.move]))
+    tally["expected crashes"] += chance
+    tally["variance"] += chance * (1 - chance)
+    tally["crashes"] += leg.result == "crash"
+    pairs_thrown.append(leg.pair)
+    if is_new_ground:
+        rolls_on_new_ground[thrower][leg.ground, leg.pair] += 1
+
+
+def check_run(turn, text, checks_best_play):
     """Returns the run's finishing time, or None for a crash, and how the results should put it."""
-    speed, splits, best = 2, [], min(posted, default=None)
-    legs = list(player_legs(text) if rider == "You" else rival_legs(text))
-    for at, (told, move, odds, ground, danger, pair, result) in enumerate(legs):
-        is_new_ground = (at, move[0]) not in slope.ground
-        if rider == "You":
-            assert words(told).startswith(menu(slope, at, speed, sum(splits), best, race))
-            assert ("The ground die is" in told) == is_new_ground
-            check_map_requests(slope, told)
-            assert move == MOVES[int(re.search(r"^> (\d)\nYou take", told, re.M)[1]) - 1]
-        else:
-            assert told.startswith(slope.site[at]) and ("?" in told) == is_new_ground
-            sound = slope.sound_moves(at, speed)
-            assert move in sound
-            tally["choices where some moves were outclassed"] += len(sound) < 6
-            if checks_best_play:
-                shown = re.search(r" (?:(\d+)s|any) ", told)[1]
-                aim = int(shown) if shown else "any"
-                check_best_play(slope, rider, slot, posted, race, at, speed, sum(splits), aim, move)
-        for offered, shown in odds.items():
-            assert Fraction(shown) == Fraction(slope.odds(at, speed, *offered)["crash"], 216)
-        if rider != "You" and best is not None:
-            winning = [m for m, time in slope.earliest(at, speed).items() if sum(splits) + time < best]
-            assert move in winning or not winning
-            tally["choices where only some moves could win"] += 0 < len(winning) < 6
-        if rider != "You" and race:
-            hopeful = [m for m, time in slope.earliest(at, speed).items() if any(race.verdicts(sum(splits) + time))]
-            assert move in hopeful or not hopeful
-            tally["choices where only some moves kept a title hope"] += 0 < len(hopeful) < 6
+    if turn.rider == "You":
+        thrower, legs, checks = "player", list(player_legs(text)), [check_player_leg, check_roll]
+    else:
+        thrower, legs, checks = "rivals", list(rival_legs(text)), [check_rival_leg, check_roll]
+        if checks_best_play:
+            checks.append(check_best_play)
 
-        chance = float(Fraction(odds[move]))
-        tally["expected crashes"] += chance
-        tally["variance"] += chance * (1 - chance)
-        pairs_thrown.append(pair)
-        if is_new_ground:
-            rolls_on_new_ground["player" if rider == "You" else "rivals"][ground, pair] += 1
+    slope, speed, splits = turn.slope, 2, []
+    for at, leg in enumerate(legs):
+        sled, line = Sled(at, speed, sum(splits)), leg.move[0]
+        for check in checks:
+            check(turn, sled, leg)
+        record_roll(thrower, slope.is_unseen(at, line), leg)
 
-        speed, seconds, difficulty = slope.attempt(at, speed, *move)
-        assert slope.ground.setdefault((at, move[0]), ground) == ground
-        slope.ruts[at, move[0]] = min(slope.ruts[at, move[0]] + 1, 3)
-        assert danger == difficulty + ROUGHNESS[ground]
-        assert result == outcome(danger, sum(pair))
-        if result == "crash":
+        speed, _, _ = slope.attempt(at, speed, *leg.move)
+        splits.append(stretch_time(slope, sled, leg))
+        slope.cut(at, line, leg.ground)
+        if leg.result == "crash":
             summary = f"crashed at {slope.site[at]}"
-            assert at == len(legs) - 1 and f"\n{rider}: {summary}.\n" in text
-            tally["crashes"] += 1
+            assert at == len(legs) - 1 and f"\n{turn.rider}: {summary}.\n" in text
             return None, summary
-        splits.append(seconds + (2 if result == "wobble" else 0))
-        assert rider != "You" or f" {splits[-1]}s.\n" in told.split("Against danger")[1]
 
     assert len(splits) == 6
     summary = f"{' + '.join(map(str, splits))} = {sum(splits)}s"
-    assert f"\n{rider}: {summary}, {verdict(sum(splits), best)}\n" in text
+    assert f"\n{turn.rider}: {summary}, {verdict(sum(splits), turn.best)}\n" in text
     return sum(splits), summary
 
 
@@ -471,7 +521,8 @@ def check_heat(heat, scores, heats_left, checks_best_play):
         if rider == "You" and slot > 0:
             assert slope.map() in words(text.split("Stretch 1:")[0])
             tally["later starts by the player"] += 1
-        time, summaries[rider] = check_run(slope, rider, slot, text, times.values(), race, checks_best_play)
+        turn = Turn(rider, slot, slope, list(times.values()), best, race)
+        time, summaries[rider] = check_run(turn, text, checks_best_play)
         if time:
             times[rider] = time
 
