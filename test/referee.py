@@ -227,6 +227,81 @@ def title_chances(slope, title_chance, best, at, speed, clock):
     return by_move(at, speed, clock)
 
 
+class BestPlay:
+    """What a rival should do next, from nothing but what had been printed before the choice."""
+
+    def __init__(self, turn, sled):
+        self.turn, self.sled, self.ways = turn, sled, turn.slope.ways()
+        self.reward = functools.cache(self.reward)
+        self.possible = [t for t in TIMES[sled.clock:] if self.chance(sled.at, sled.speed, t - sled.clock) > 0]
+        self.aims = [t for t in self.possible if all(t < other for other in turn.posted)] or self.possible
+        self.title_chance = turn.race and turn.race.estimate(self.guesses())
+
+    def chance(self, at, speed, seconds):
+        return max(after[seconds] for after in self.ways[at, speed].values()) / 216 ** (6 - at)
+
+    def guesses(self):
+        """Returns the ten results that a rider to come is supposed to be equally likely to get."""
+        times = [next((t for t in TIMES if self.chance(0, 2, t) >= tenths / 10), None) for tenths in range(1, 10)]
+        return [None, *times]
+
+    def ways_to_make(self, move, time):
+        return self.ways[self.sled.at, self.sled.speed][move][time - self.sled.clock]
+
+    def reward(self, time):
+        ahead, followers = sum(other <= time for other in self.turn.posted), 3 - self.turn.slot
+        prizes = [PRIZES[0] + GLORY[self.turn.rider], *PRIZES[1:]][ahead:]
+        threat = self.chance(0, 2, time - 1)
+        return sum(
+            math.comb(followers, faster) * threat**faster * (1 - threat) ** (followers - faster) * prize
+            for faster, prize in enumerate(prizes[: followers + 1])
+        )
+
+    def value(self, move, time):
+        return self.ways_to_make(move, time) * self.reward(time)
+
+    def aim_value(self, move):
+        return max(self.value(move, time) for time in self.aims)
+
+    def overall_value(self, move):
+        return sum(
+            (self.ways_to_make(move, time) - self.ways_to_make(move, time - 1)) * self.reward(time)
+            for time in TIMES[self.sled.clock + 1:]
+        )
+
+    def moves(self):
+        """Returns the best moves: for the title in the last heat, then for an aim, and then overall."""
+        if self.turn.race:
+            chances = title_chances(self.turn.slope, self.title_chance, self.turn.best, *self.sled)
+            moves = [move for move in chances if chances[move] == max(chances.values())]
+        else:
+            moves = self.turn.slope.sound_moves(self.sled.at, self.sled.speed)
+        return best_of(best_of(moves, self.aim_value), self.overall_value)
+
+    def title_aim(self, move):
+        """Returns the aim that does most for the title after this move, or None if none does anything."""
+        if not self.turn.race:
+            return None
+        gains = {
+            time: self.ways_to_make(move, time) * (self.title_chance(time) - self.title_chance(None))
+            for time in self.possible
+        }
+        if not any(gains.values()):
+            return None
+        time = max(gains, key=lambda time: (gains[time], time))
+        return "any" if time == TIMES[-1] else time
+
+    def usual_aims(self, move):
+        """Returns the aims that are most worth their risk after this move, if the title doesn't decide."""
+        return best_of(self.aims, lambda time: self.value(move, time))
+
+
+def best_of(options, value):
+    """Returns the options that have the greatest value, allowing for rounding."""
+    values = {option: value(option) for option in options}
+    return [option for option in options if math.isclose(values[option], max(values.values()))]
+
+
 def check_title_line(text, time, is_champion):
     """Checks the very words of a run's title line and marks against how the contest came out."""
     line = text.splitlines()[1]
@@ -319,64 +394,6 @@ def verdict(time, best):
     return f"into the lead by {best - time}s!" if time < best else f"{time - best}s off the lead."
 
 
-def check_best_play(turn, sled, leg):
-    """Checks a rival's aim and move, from nothing but what had been printed before the choice."""
-    rider, slot, slope, posted, _, race = turn
-    at, speed, clock = sled
-    shown = re.search(r" (?:(\d+)s|any) ", leg.text)[1]
-    aim, move = int(shown) if shown else "any", leg.move
-    ways, followers = slope.ways(), 3 - slot
-
-    def chance(at, speed, seconds):
-        return max(after[seconds] for after in ways[at, speed].values()) / 216 ** (6 - at)
-
-    @functools.cache
-    def reward(time):
-        prizes = [PRIZES[0] + GLORY[rider], *PRIZES[1:]][sum(other <= time for other in posted):]
-        threat = chance(0, 2, time - 1)
-        return sum(
-            math.comb(followers, faster) * threat**faster * (1 - threat) ** (followers - faster) * prize
-            for faster, prize in enumerate(prizes[: followers + 1])
-        )
-
-    def value(move, time):
-        return ways[at, speed][move][time - clock] * reward(time)
-
-    def overall_value(move):
-        within = ways[at, speed][move]
-        return sum((within[t - clock] - within[t - clock - 1]) * reward(t) for t in TIMES[clock + 1:])
-
-    possible = [time for time in TIMES[clock:] if chance(at, speed, time - clock) > 0]
-    aims = [time for time in possible if all(time < other for other in posted)] or possible
-    moves, title_aims = slope.sound_moves(at, speed), {}
-
-    # In the last heat the title comes first, and the usual rule only chooses among level moves.
-    if race:
-        guesses = [next((t for t in TIMES if chance(0, 2, t) >= tenths / 10), None) for tenths in range(1, 10)]
-        title_chance = race.estimate([None, *guesses])
-        chances = title_chances(slope, title_chance, min(posted, default=None), at, speed, clock)
-        moves = [m for m in chances if chances[m] == max(chances.values())]
-        assert move in moves
-        title_aims = {
-            t: ways[at, speed][move][t - clock] * (title_chance(t) - title_chance(None)) for t in possible
-        }
-
-    values = {m: max(value(m, time) for time in aims) for m in moves}
-    most = max(values.values())
-    assert math.isclose(values[move], most)
-    if any(title_aims.values()):
-        wanted = max(title_aims, key=lambda time: (title_aims[time], time))
-        assert aim == ("any" if wanted == TIMES[-1] else wanted)
-        tally["choices for the title by the last rider" if slot == 3 else "choices for the title by others"] += 1
-    else:
-        assert aim in aims and math.isclose(value(move, aim), most)
-
-    # Of moves that are level on their aims, the rider takes the one that's worth most overall.
-    level = [m for m in moves if math.isclose(values[m], most)]
-    assert math.isclose(overall_value(move), max(map(overall_value, level)))
-    tally["choices checked for best play"] += 1
-
-
 def stretch_time(slope, sled, leg):
     _, seconds, _ = slope.attempt(sled.at, sled.speed, *leg.move)
     return seconds + (2 if leg.result == "wobble" else 0)
@@ -410,6 +427,21 @@ def check_rival_leg(turn, sled, leg):
         hopeful = [move for move, time in finishes.items() if any(turn.race.verdicts(time))]
         assert leg.move in hopeful or not hopeful
         tally["choices where only some moves kept a title hope"] += 0 < len(hopeful) < 6
+
+
+def check_best_play(turn, sled, leg):
+    """Checks that a rival's move and aim are the best by its own rule."""
+    play = BestPlay(turn, sled)
+    assert leg.move in play.moves()
+
+    shown = re.search(r" (?:(\d+)s|any) ", leg.text)[1]
+    aim, title_aim = int(shown) if shown else "any", play.title_aim(leg.move)
+    if title_aim is None:
+        assert aim in play.usual_aims(leg.move)
+    else:
+        assert aim == title_aim
+        tally["choices for the title by the last rider" if turn.slot == 3 else "choices for the title by others"] += 1
+    tally["choices checked for best play"] += 1
 
 
 def check_roll(turn, sled, leg):
