@@ -28,13 +28,11 @@ None.
 ## Other rules that a player would notice
 These are the ones that neither SPEC.md nor README.md gives.
 
-### Starting, typing and leaving
-- The seed is shown at the start, so that a contest can be played again.
-- Words may be in either case. A line that isn't a choice, or a bid that the player can't afford, is
-  asked for again, which costs nothing and doesn't change the dice.
-- An abandoned contest (rule 12) has no champion and exits with 0, and nothing is saved. At any
-  prompt, `q`, `qu` and `qui` are asked for again, after `Type quit in full to abandon the contest.`
-- Input that can't be read exits with 1, and a wrong option with 2.
+### Typing and exit codes
+- Words may be in either case, and all but `quit` may be cut short.
+- A line that isn't a choice, a `quit` that's cut short, or a bid that the player can't afford, is
+  asked for again. It costs nothing and doesn't change the dice.
+- An abandoned contest exits with 0, input that can't be read with 1, and a wrong option with 2.
 
 ### A heat
 - Braking at speed 1 and gathering at speed 5 are allowed, and keep the speed as it is.

@@ -1,35 +1,90 @@
 # Last Sled Down the Cinders
 
-A downhill dice contest for the terminal. You race three computer riders down a volcano, one sled
-at a time, and bid for your place in the order, since later runs know the time to beat and the state
-of the slope.
+This is a downhill dice contest for one player, in the terminal. You race three computer riders down
+a volcano, one sled at a time, and try to end the last heat with the most points. Before each heat
+you bid points for your place in the order, since later runs know the time to beat and the state of
+the slope.
 
-    stet build                     # builds tmp/main
-    tmp/main                       # plays a contest of four heats
-    tmp/main --heats 1 --seed 5    # the same seed and the same choices give the same contest
+## How to play
+Build the game with `stet build`, and run `tmp/main` to play a contest of four heats. `--heats N`
+chooses how many heats there are. The game shows its seed as it starts, and with `--seed N` the same
+choices give the same contest again.
 
-Type a bid, or a move as `6`, `chute gather` or `cg`. At any prompt you can also type `help`, `map`,
-`standings` or `quit`. Only `quit` has to be typed in full. A bare number is a bid as well as a
-move, so a move that you type ahead can be taken as the next heat's bid.
+In each heat you type one bid, and then a move for each of six stretches, until you finish or crash.
+To try a contest of one heat, run these commands.
 
-    Stretch 1: Ash Apron. Speed 2, clock 0s, 44s to beat.
-       Move          Ground  Speed  Time  Crash         Wobble  At best
-    1  rim brake     ?           1   17s  0/216   0.0%    1.9%  56s too slow
-    2  rim gather    ?           3   11s  4/216   1.9%    7.4%  44s too slow
-    3  face brake    ash ||      1   13s   0/36   0.0%    2.8%  52s too slow
-    4  face gather   ash ||      3    8s   1/36   2.8%   13.9%  41s
-    5  chute brake   vent |      1   13s   6/36  16.7%   25.0%  52s too slow
-    6  chute gather  vent |      3    9s  15/36  41.7%   30.6%  42s
+```sh
+stet build
+tmp/main --heats 1 --seed 15
+```
 
-`?` is ground that nobody has ridden, and each `|` is a rut. The fractions are exact, and the
-percentages are rounded. "At best" is your finishing time if all the rest goes flat out and clean.
+The game shows a map of the slope, and asks `Your bid? (0 to 15)`. Type `0` and press Enter. That's
+the lowest bid, so you start first, and get a menu of your six moves.
+
+```text
+Starts  Rider   Bid  Points left
+1st     You       0           15
+2nd     Tephra    3           12
+3rd     Vesna     6            9
+4th     Bruno     8            7
+
+--- You: 1st down, no time to beat ---
+Title: alive even with a crash.
+
+Stretch 1: Ember Elbow, a bend. Speed 2, clock 0s, no time to beat yet.
+   Move          Ground  Speed  Time   Crash         Wobble  At best
+1  rim brake     ?           1   18s   1/216   0.5%    4.2%  64s
+2  rim gather    ?           3   12s  10/216   4.6%   12.0%  51s
+3  face brake    ?           1   14s   4/216   1.9%    7.4%  60s
+4  face gather   ?           3   10s  20/216   9.3%   17.6%  49s
+5  chute brake   ?           1    9s  10/216   4.6%   12.0%  55s
+6  chute gather  ?           3    6s  36/216  16.7%   22.2%  45s
+Your move? (1 to 6, or such as "face brake")
+```
+
+A `?` is ground that nobody has ridden. Once somebody has, you see what it is, with a `|` for each
+rut. The fractions are exact, and the percentages are rounded. "At best" is your finishing time if
+all the rest goes flat out and clean, and it's marked `too slow` if that can't take the lead.
+
+Type `6` to take the quickest and riskiest move. `chute gather` and `cg` mean the same.
+
+```text
+You take the chute and gather speed.
+The ground die is 4: you find lava rubble (danger +2).
+Against danger 5 you roll 3+6: clean through in 6s.
+```
+
+Type `6` at each of the next five menus too. You finish in 49 seconds, the other three take their
+turns, and the contest ends like this.
+
+```text
+     Rider   Run                            Points
+1st  You     6 + 14 + 11 + 6 + 7 + 5 = 49s     +30
+2nd  Vesna   4 + 11 + 10 + 6 + 9 + 9 = 49s     +12
+out  Tephra  crashed at Ember Elbow             +0
+out  Bruno   crashed at Ember Elbow             +0
+
+     Standings  Points  Wins
+1st  You            45     1
+2nd  Vesna          21     0
+3rd  Tephra         12     0
+4th  Bruno           7     0
+
+You are the champion of the Cinders!
+```
+
+At any prompt you can also type `help`, `map` or `standings`, or cut them short, as in `h`. A bare
+number is a bid as well as a move, so a move that you type ahead can be taken as the next heat's
+bid.
+
+To leave early, type `quit` in full, or end your input. The contest then has no champion, and
+nothing is saved. `q`, `qu` and `qui` only get `Type quit in full to abandon the contest.` and the
+same question again.
 
 ## The rules
 - **Bids.** Everyone starts with 15 points. Before each heat, everyone makes a sealed bid and pays
   it. A higher bid starts later. Of equal bids, the rider with fewer points starts later, and then
-  lots decide. A computer rider who can't be passed on points bids 0. In the last heat, one who can
-  still catch the leader on points bids more than usual, and one who is further back bids 0.
-  NOTES.md has the numbers.
+  lots decide.
 - **A stretch.** Each heat has a fresh slope of six stretches. On each, pick the long rim (grip 3),
   the face (grip 2) or the short chute (grip 1), and either brake (speed -1) or gather (speed +1).
   Speed starts at 2 and stays from 1 to 5. The stretch takes its length at 6 + 2 × speed meters a
@@ -53,6 +108,9 @@ percentages are rounded. "At best" is your finishing time if all the rest goes f
   reach`. When your line ends with a time, a move whose "At best" is slower is marked `no title`.
   Both allow for the tie-break, counting the last heat's own win.
 
+## How the computer riders think
+You can play without reading this. NOTES.md has how they bid, and some finer points of their riding.
+
 A computer rider works backward from the finish line to find its chance of making each time. It aims
 for the time that's most worth its risk, allowing for the riders still to come, and aims again at
 every stretch. Before the last heat, while it can still beat the best time, it only aims at times
@@ -75,19 +133,16 @@ gives a 10%, 20% and so on to 90% chance of making. If no time has such a chance
 crash. It still gives a result that's alive at least 0.1%, and one that isn't sure at most 99.9%.
 
 ## What's proved
-These hold for every slope, roll and choice. They're about what the game works out. **The text that
-it prints, and how it reads your bids and moves, are only tested.** That includes the odds and "At
-best" in a menu, the `too slow` and `no title` marks, the title line's words, the standings and the
-line that names the champion.
+These hold for every slope, roll and choice. They're about what the game works out, and not about
+the text that it prints or how it reads your bids and moves. The next section has what's only
+tested.
 - **Leaving.** A contest is played to its end unless you type `quit` in full, or your input ends or
-  can't be read. That `quit` does leave is only tested.
+  can't be read.
 - **The odds.** The odds of a crash, a wobble and a clean stretch are exactly the shares of the 216
   rolls that end that way, and every move can come off cleanly. Your move is ridden at the speed and
   on the slope that your last menu was made for. Each stretch gets its own throw of the dice, which
-  is used as it fell. That the dice are fair is only tested.
-- **The formulas.** Speed, time, danger and the outcome of a roll follow the rules above. The
-  numbers that go into them are only tested: lengths, bends, grip, what each ground adds, and which
-  ground a die gives.
+  is used as it fell.
+- **The formulas.** Speed, time, danger and the outcome of a roll follow the formulas above.
 - **The slope.** A heat starts with no hazards or ruts. A sled exposes and ruts just the lines that
   it rides, and exposed ground never changes. Each rider gets the slope as the last one left it. If
   you don't start first, you're shown the map before your first move.
@@ -97,26 +152,24 @@ line that names the champion.
   after the bids. It rides the move that it chose.
 - **What a computer rider chooses.** If any move could still beat the best time, it chooses one that
   could. In the last heat, if any move leaves it a hope of the title, so does the one that it
-  chooses. It never chooses a move that the game counts as outclassed. Which moves those are, and
-  that it picks the best of the rest, are only tested.
+  chooses. It never chooses a move that the game counts as outclassed.
 - **The title line.** It's worked out in the last heat and no other. Of the results that a rider can
   get, the sure ones are exactly those that leave them ranked first whatever the riders to come do,
-  and the alive ones are exactly those that could. That `no title` marks the right moves is only
-  tested.
+  and the alive ones are exactly those that could.
 - **Times.** A rider gets one run in a heat, and has a time unless they crash. That time is the sum
   of their six stretches, with 2 seconds for each wobble, and it's the one that's scored.
 - **The starting order.** A higher bid starts later. Of equal bids, the rider with fewer points
-  does. That the lots are fair, and that wins never change the order, is only tested.
+  does.
 - **Bids.** Nobody bids more than they have, and your bid is the first one you give that you can
   afford. A computer rider bids within the range that NOTES.md gives. So it never bids away a lead
   of 30 for each heat left. Nor does its bid in the last heat cost it its last hope, whatever the
   others bid: if winning that heat while they crash would make it a champion had it bid 0, it still
-  would. That the bids are sealed is only tested.
+  would.
 - **Points.** Finishers score 30, 12, 6 and 2 by their times, a tie goes to the earlier run, and a
   crash scores nothing. Everyone starts with 15, and each finished heat changes a rider's points by
   exactly their prize less their bid.
 - **Wins.** A rider's wins are exactly the number of finished heats in which they took the 30
-  points. That a win isn't shown before its heat ends is only tested.
+  points.
 - **Ranks.** A rider with more points always ranks higher, whatever the wins. Of two who are level
   on points, the one with more wins ranks higher. If their wins are level too, they share a rank.
 
@@ -124,19 +177,31 @@ It isn't proved that the game never stops with an internal error. Indexes, sums 
 the compiler can't show to be safe are checked as it runs.
 
 ## What's only tested
-test/referee.py shares no code with the game. It plays 304 whole contests of the built program, and
-keeps its own slope and scores.
-- **What's printed.** The referee checks the maps, menus, rolls, times, bids, results, standings
-  and last line, and that lines fit in 80 columns. It works out each title line and mark for itself,
-  and holds their words against who became champion. The printed crash odds are also tried for every
-  possible risk.
-- **The dice.** A throw gives each of the 216 rolls equally often. In whole contests, the three dice
-  don't depend on each other, and one throw doesn't repeat in the next. These tests are statistical.
-- **Computer riders' judgment.** In 20 of the contests, and the last heats of 64 more, the referee
-  works out each aim and move by the riders' own rule, from what had been printed so far, and every
-  choice has to match. In every contest it checks that none of their moves is outclassed. In drawn
-  heats before the last, no rider passes over a safer move that's as good for every time that
-  matters. In drawn last heats, no rider rates a worse result above a better one. Their usual bids
-  cover their ranges, and no bid depends on yours.
-- **Reading what you type,** that a mistake or a request changes nothing, that the printed seed
-  replays the contest, and the exit codes.
+- **What's printed.** This includes the maps, the odds and "At best" in a menu, which moves are
+  marked `too slow` or `no title`, the title line's words, the rolls, times, bids, results and
+  standings, and the line that names the champion. It also includes that lines fit in 80 columns,
+  and that a win isn't shown before its heat ends.
+- **Reading what you type.** Tests check how bids and moves are read, that `quit` does leave, and
+  that a mistake or a request changes nothing.
+- **Starting and stopping.** Tests check that the printed seed replays the contest, and the exit
+  codes.
+- **The numbers in the formulas.** These are the lengths, bends and grip, what each ground adds, and
+  which ground a die gives.
+- **That the dice and the lots are fair.** A throw gives each of the 216 rolls equally often, and
+  lots each order. In whole contests, the three dice don't depend on each other, and one throw
+  doesn't repeat in the next. These tests are statistical.
+- **The auction.** The bids are sealed, so none depends on yours. The computer riders' usual bids
+  cover their ranges, and wins never change the starting order.
+- **Computer riders' judgment.** Which moves are outclassed, and that a rider picks the best of the
+  rest, are only tested. In drawn heats before the last, no rider passes over a safer move that's as
+  good for every time that matters. In drawn last heats, no rider rates a worse result above a
+  better one.
+
+Much of this is checked by test/referee.py, which shares no code with the game. It plays 304 whole
+contests of the built program, and keeps its own slope and scores. It works out each title line and
+mark for itself, holds their words against who became champion, and checks that no computer rider's
+move is outclassed. In 20 of the contests, and the last heats of 64 more, it works out each aim and
+move by the riders' own rule, from what had been printed so far, and every choice has to match.
+Another test tries the printed crash odds for every possible risk.
+
+`stet prove --thorough` checks the proofs, and `stet test --thorough --scripts` runs all the tests.

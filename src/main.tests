@@ -28,6 +28,16 @@ test "a contest has four heats and a champion" with scenarios {
   })
 }
 
+const readme: [u8] = embed "../README.md"
+
+test "the example in README.md runs as shown" with scenarios {
+  with_tool(() => {
+    output = play_words("--heats 1 --seed 15", "0 6 6 6 6 6 6").stdout
+    blocks = readme.utf8_lossy().split_text("```text\n").map(part => "{part.cut_text("```").0}")
+    expect blocks.size == 4 and blocks[1..].all(block => output.contains(block))
+  })
+}
+
 test "a contest needs at least one heat" with scenarios {
   with_tool(() => {
     expect run_command("--heats 0").exit_code == 2
