@@ -1,5 +1,4 @@
 // Values that several modules' tests share.
-import arrays
 import random
 import ./dice { Roll }
 import ./runs { Move, Run, all_moves }
@@ -71,7 +70,7 @@ pub fn apron_run() -> (Slope, Run) {
   (course, run)
 }
 
-pub fn scores_of(points: [Points; 4], wins: [Wins; 4] = [0; 4]) -> Scores {
+pub fn scores_of(points: [Points], wins: [Wins] = [0, 0, 0, 0]) -> Scores {
   var scores: Scores = [Score { points: 0 }; 4]
   for slot in 0..4 {
     scores[slot] = Score { points: points[slot], wins: wins[slot] }
@@ -86,7 +85,7 @@ type FewWins = Int where 0 <= it <= 2
 pub data CloseScores { points: [ClosePoints; 4], wins: [FewWins; 4] }
 
 pub fn CloseScores.scores(self) -> Scores {
-  scores_of(arrays.map(@points, points => Points(points)), arrays.map(@wins, wins => Wins(wins)))
+  scores_of(@points.map(points => Points(points)), @wins.map(wins => Wins(wins)))
 }
 
 // The race for the last rider down, who has `points`. Vesna has 60 and crashed, Bruno has 40 and
